@@ -1,0 +1,12 @@
+# Notes
+## Open questions
+- **Which comparisons need passing in?** I took it that none has to be an argument. Elements are never compared. Keys and values are compared by their own types' `==`, and a value's type can supply its own test for that. A key has to be usable in a Map, which rules out a float.
+- **How do attributes count toward a change's size?** If one change sets m attributes on a range, and the other cuts that range into n pieces, the result can have n steps with m attributes each. So I read "time proportional to the changes' sizes" as counting a step's attributes once for each piece that it's cut into. For a bounded number of attributes on a step, that's linear in the steps and inserted elements.
+
+## Rules that must always hold
+1. Two people who edit the same sequence at once end up with the same elements and attributes, whichever change each of them applies first.
+2. Merging loses nobody's work. What either person inserted is there, what either deleted is gone, and the side that the caller names wins each tie.
+3. Applying a composition gives what applying its parts in turn gives.
+4. Undoing a change gives back exactly the sequence that I had, attributes included.
+5. A change whose length doesn't fit is refused, and one that fits is accepted.
+6. Composing and transforming stay quick as changes grow: twice the size takes about twice the time.
