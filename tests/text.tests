@@ -1,0 +1,14 @@
+// The types and shorthands of a small text editor, for tests that spell out their examples.
+import changeset { Attributes, Changeset, Patch }
+
+pub type Style = bold | color
+pub type Edit = Changeset<Char, Style, Text>
+
+pub fn chars(text: Str) -> List<Char> { text.char_list() }
+
+pub fn styled(style: Style, value: Str) -> Attributes<Style, Text> {
+  Map.of_pairs([(style, value)])
+}
+
+pub fn set(style: Style, value: Str) -> Patch<Style, Text> { Map.of_pairs([(style, :set(value))]) }
+pub fn clear(style: Style) -> Patch<Style, Text> { Map.of_pairs([(style, :clear)]) }
