@@ -5,6 +5,8 @@
 
 pub module
 
+part attributes, compose, reader
+
 // An element's attributes, such as a character's formatting or a track's labels.
 pub type Attributes<K: Key, V> = Map<K, V>
 
@@ -30,6 +32,15 @@ pub type Changeset<T: Copy + Owned, K: Key + Copy + Owned, V: Equal + Copy + Own
 }
 
 Changeset is Equal
+
+// A change is for a sequence of `expected` elements, and was used with one of `actual` elements.
+pub data LengthMismatch { expected: Size, actual: Size }
+
+LengthMismatch is Shown {
+  fn text(self) -> Text {
+    "the change is for a sequence of length {@expected}, not {@actual}"
+  }
+}
 
 // The sequence before or after a change would have more elements than a Size can count.
 pub data TooLong {}
@@ -83,6 +94,10 @@ pub fn Changeset.delete(take self, count: Size) -> Changeset<T, K, V> fails TooL
   check_size(@size_before + count)
   @add_delete(count)
   self
+}
+
+fn Changeset.check_fits(self, size: Size) fails LengthMismatch {
+  if @size_before != size { fail LengthMismatch { expected: @size_before, actual: size } }
 }
 
 fn check_size(size: Int) fails TooLong {

@@ -1,0 +1,24 @@
+// What patches do to attributes, and to each other.
+part of changeset
+
+fn patched<K: Key + Copy, V: Copy>(
+  attributes: Attributes<K, V>,
+  patch: Patch<K, V>,
+) -> Attributes<K, V> {
+  var updated = copy attributes
+  for key, setting in patch {
+    match setting {
+      :set(value) => updated[key] = value
+      :clear => updated.swap_remove(key)
+    }
+  }
+
+  updated
+}
+
+// One patch that does what two do in turn.
+fn composed_patch<K: Key + Copy, V: Copy>(first: Patch<K, V>, second: Patch<K, V>) -> Patch<K, V> {
+  var both = copy first
+  for key, setting in second { both[key] = setting }
+  both
+}

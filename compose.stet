@@ -1,0 +1,36 @@
+part of changeset
+
+// Returns one change that does what this one and then `next` do. It fails unless `next` is for a
+// sequence of the size that this one makes.
+pub fn Changeset.compose(self, next: Changeset<T, K, V>) -> Changeset<T, K, V>
+    fails LengthMismatch {
+  next.check_fits(@size_after)
+
+  // Both readers stay at the same place in the sequence that lies between the two changes.
+  var first = Reader { steps: @steps }, second = Reader { steps: next.steps }
+  var both = Changeset<T, K, V>.new()
+  loop {
+    match (first.peek(), second.peek()) {
+      (:delete(count), _) => {
+        both.add_delete(count)
+        first.advance(count)
+      }
+      (_, :insert(elements, attributes)) => {
+        both.add_insert(elements, attributes)
+        second.advance(elements.size)
+      }
+      (:retain(_, earlier), :retain(_, later)) => {
+        count = advance_together(edit first, edit second)
+        both.add_retain(count, composed_patch(earlier, later))
+      }
+      (:retain(_, _), :delete(_)) => both.add_delete(advance_together(edit first, edit second))
+      (:insert(elements, attributes), :retain(_, patch)) => {
+        count = advance_together(edit first, edit second)
+        both.add_insert(elements[..count], patched(attributes, patch))
+      }
+      (:insert(_, _), :delete(_)) => _ = advance_together(edit first, edit second)
+      (:end, :end) => return both
+      (:end, _) | (_, :end) => panic("changes whose lengths fit end together")
+    }
+  }
+}

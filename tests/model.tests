@@ -1,0 +1,81 @@
+// A slow, plain model of what steps do, one element at a time, and ways to generate changes for it.
+// The model calls nothing in the package.
+import changeset { Changeset, Setting, Step }
+
+// With so few keys and values, random changes often conflict.
+pub type Label = genre | mood
+pub type Labels = Map<Label, Bool>
+
+// Each element is a number that's inserted only once, so a test can tell where it came from.
+pub data Cell { id: Int, labels: Labels }
+pub type Change = Changeset<Int, Label, Bool>
+
+pub fn apply(steps: [Step<Int, Label, Bool>], cells: [Cell]) -> List<Cell> {
+  var made = List<Cell>(), at = 0
+  for step in steps {
+    match step {
+      :retain(count, patch) => {
+        for cell in cells[at..at + count] { made.push(relabeled(cell, patch)) }
+        at += count
+      }
+      :insert(ids, labels) => for id in ids { made.push(Cell { id, labels }) }
+      :delete(count) => at += count
+    }
+  }
+
+  if at != cells.size { panic("the steps cover {at} of {cells.size} cells") }
+  made
+}
+
+fn relabeled(cell: Cell, patch: Map<Label, Setting<Bool>>) -> Cell {
+  var labels = Labels()
+  for label in Label.all {
+    match patch.get(label) {
+      some(:set(value)) => labels[label] = value
+      some(:clear) => {}
+      none => if cell.labels.get(label) is some(value) { labels[label] = value }
+    }
+  }
+
+  Cell { id: cell.id, labels }
+}
+
+pub type Count = Int where 0 <= it <= 4
+
+// A step that hasn't been fitted to a sequence yet.
+pub type Move =
+  | skip(Count)
+  | relabel(Count, Map<Label, Setting<Bool>>)
+  | add(Count, Labels)
+  | remove(Count)
+
+pub fn cells_with(labels: [Labels]) -> List<Cell> {
+  List.filled_by(labels.size, id => Cell { id, labels: labels[id] })
+}
+
+// Makes steps for a sequence of this size, which needn't be in the normal form. The ids that they
+// insert start at `author` million.
+pub fn steps_for(size: Size, moves: [Move], author: Int) -> List<Step<Int, Label, Bool>> {
+  var steps = List<Step<Int, Label, Bool>>(), left = size, next_id = author * 1_000_000
+  for move in moves {
+    step: Step<Int, Label, Bool> = match move {
+      :skip(count) => :retain(min(count, left), Map())
+      :relabel(count, patch) => :retain(min(count, left), patch)
+      :add(count, labels) => :insert(List.filled_by(count, i => next_id + i), labels)
+      :remove(count) => :delete(min(count, left))
+    }
+
+    match step {
+      :retain(count, _) | :delete(count) => left -= count
+      :insert(ids, _) => next_id += ids.size
+    }
+
+    steps.push(step)
+  }
+
+  steps + [:retain(left, Map())]
+}
+
+pub fn change_for(size: Size, moves: [Move], author: Int) -> Change {
+  Change.of(steps_for(size, moves, author))
+}
