@@ -1,6 +1,6 @@
 // A slow, plain model of what steps do, one element at a time, and ways to generate changes for it.
-// The model calls nothing in the package.
-import changeset { Changeset, Setting, Step }
+// `apply` calls nothing in the package.
+import changeset { Changeset, Sequence, Setting, Step }
 
 // With so few keys and values, random changes often conflict.
 pub type Label = genre | mood
@@ -78,4 +78,12 @@ pub fn steps_for(size: Size, moves: [Move], author: Int) -> List<Step<Int, Label
 
 pub fn change_for(size: Size, moves: [Move], author: Int) -> Change {
   Change.of(steps_for(size, moves, author))
+}
+
+pub fn sequence_of(cells: [Cell]) -> Sequence<Int, Label, Bool> {
+  Sequence<Int, Label, Bool>().apply(Change.of(cells.map(cell => :insert([cell.id], cell.labels))))
+}
+
+pub fn cells_of(sequence: Sequence<Int, Label, Bool>) -> List<Cell> {
+  sequence.runs().flat_map(run => run.elements.map(id => Cell { id, labels: run.attributes }))
 }

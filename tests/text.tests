@@ -1,9 +1,11 @@
 // The types and shorthands of a small text editor, for tests that spell out their examples.
-import changeset { Attributes, Changeset, Patch }
+import changeset { Attributes, Changeset, Patch, Sequence }
 
 pub type Style = bold | color
+pub type Page = Sequence<Char, Style, Text>
 pub type Edit = Changeset<Char, Style, Text>
 
+pub fn page(text: Str) -> Page { Page.of(chars(text)) }
 pub fn chars(text: Str) -> List<Char> { text.char_list() }
 
 pub fn styled(style: Style, value: Str) -> Attributes<Style, Text> {

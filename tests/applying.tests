@@ -1,0 +1,72 @@
+import changeset { Changeset, LengthMismatch, Sequence }
+import ./model { Change, Labels, Move, cells_of, cells_with, sequence_of, steps_for }
+import ./text { Edit, Page, chars, clear, page, set, styled }
+
+test "a change retains, inserts and deletes" {
+  change = Edit().retain(4).delete(3).insert(chars("dog")).retain(4)
+  expect page("the cat sat").apply(change).elements() == chars("the dog sat")
+}
+
+test "a patch changes only the attributes that it names" {
+  red = Page.of(chars("abc"), styled(:color, "red"))
+  changed =
+    red.apply(Edit().retain(1, set(:bold, "on")).retain(1, clear(:color)).retain(1, clear(:bold)))
+  expect changed.runs().map(run => copy run.attributes)
+    == [Map.of_pairs([(:color, "red"), (:bold, "on")]), Map(), styled(:color, "red")]
+}
+
+test "inserted elements don't inherit attributes" {
+  changed =
+    Page.of(chars("ac"), styled(:bold, "on")).apply(Edit().retain(1).insert(['b']).retain(1))
+  expect changed.get(1) is some(item) and item.element == 'b' and item.attributes.is_empty()
+}
+
+test "a change that's too short or too long is refused" {
+  expect page("abc").apply(Edit().retain(2)) fails LengthMismatch { expected: 2, actual: 3 }
+  expect page("abc").apply(Edit().delete(4)) fails LengthMismatch { expected: 4, actual: 3 }
+  expect page("abc").apply(Edit()) fails LengthMismatch { expected: 0, actual: 3 }
+  expect page("").apply(Edit()) == Page()
+}
+
+test "applying agrees with the model, however it's read" (start: List<Labels>, moves: List<Move>) {
+  cells = cells_with(start)
+  steps = steps_for(cells.size, moves, 1)
+  expected = model.apply(steps, cells)
+  changed = sequence_of(cells).apply(Change.of(steps))
+
+  expect changed == sequence_of(expected) and cells_of(changed) == expected
+  expect changed.size() == expected.size and changed.elements() == expected.map(cell => cell.id)
+  expect changed.runs().size == expected.chunks_by(cell => cell.labels).size
+  for index, cell in expected {
+    expect changed.get(index) is some(item)
+      and item.element == cell.id
+      and item.attributes == cell.labels
+  }
+
+  for index in [Int.min_value(), -1, expected.size, Int.max_value()] {
+    expect changed.get(index) is none
+  }
+}
+
+test "a sequence can be rebuilt from its steps" {
+  saved = page("ab").apply(Edit().retain(1, set(:bold, "on")).retain(1))
+  expect Page().apply(Edit.of(saved.as_change().steps)) == saved
+}
+
+// A Path has no `==`, so neither does a Track.
+data Track { file: Path }
+data Tag { owner: Text, name: Text }
+type Shade { name: Text }
+
+Shade is Equal {
+  fn equals(self, other: Self) -> Bool { @name.equals_no_case_ascii(other.name) }
+}
+
+test "elements needn't be comparable, and values can have their own comparison" {
+  tag = Tag { owner: "Ann", name: "color" }
+  playlist = Sequence<Track, Tag, Shade>.of([Track { file: "a.ogg" }, Track { file: "b.ogg" }])
+  change = Changeset<Track, Tag, Shade>()
+    .retain(1, Map.of_pairs([(tag, :set(Shade { name: "Teal" }))]))
+    .retain(1, Map.of_pairs([(tag, :set(Shade { name: "TEAL" }))]))
+  expect playlist.apply(change).runs().size == 1
+}
