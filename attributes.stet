@@ -22,3 +22,18 @@ fn composed_patch<K: Key + Copy, V: Copy>(first: Patch<K, V>, second: Patch<K, V
   for key, setting in second { both[key] = setting }
   both
 }
+
+// The patch that brings back the `original` attributes. It leaves out any that `patch` didn't
+// really change, so that an undo can't overwrite someone else's later setting of those.
+fn inverse_patch<K: Key + Copy, V: Equal + Copy>(
+  patch: Patch<K, V>,
+  original: Attributes<K, V>,
+) -> Patch<K, V> {
+  var inverse = Patch<K, V>()
+  for key, setting in patch {
+    restoring: Setting<V> = if original.get(key) is some(value) { :set(value) } else { :clear }
+    if restoring != setting { inverse[key] = restoring }
+  }
+
+  inverse
+}

@@ -1,0 +1,31 @@
+part of changeset
+
+// Returns the change that undoes this one. `original` is the sequence that this one was applied to,
+// which has the deleted elements and the old attributes. It fails if that's the wrong size, but
+// can't tell it from another sequence of the same size.
+pub fn Changeset.invert(self, original: Sequence<T, K, V>) -> Changeset<T, K, V>
+    fails LengthMismatch {
+  @check_fits(original.size())
+
+  // Both readers stay at the same place in the original.
+  var runs = Reader { steps: original.content.steps }, change = Reader { steps: @steps }
+  var inverse = Changeset<T, K, V>.new()
+  loop {
+    match (runs.peek(), change.peek()) {
+      (_, :insert(elements, _)) => {
+        inverse.add_delete(elements.size)
+        change.advance(elements.size)
+      }
+      (:insert(_, attributes), :retain(_, patch)) => {
+        count = advance_together(edit runs, edit change)
+        inverse.add_retain(count, inverse_patch(patch, attributes))
+      }
+      (:insert(elements, attributes), :delete(_)) => {
+        count = advance_together(edit runs, edit change)
+        inverse.add_insert(elements[..count], attributes)
+      }
+      (:end, :end) => return inverse
+      else => panic("a sequence has only insertions, and ends with a change that fits it")
+    }
+  }
+}
