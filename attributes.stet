@@ -37,3 +37,8 @@ fn inverse_patch<K: Key + Copy, V: Equal + Copy>(
 
   inverse
 }
+
+// The part of a losing patch that's about attributes which the winning one leaves alone.
+fn uncontested<K: Key + Copy, V: Copy>(losing: Patch<K, V>, winning: Patch<K, V>) -> Patch<K, V> {
+  losing.filter((key, _) => not winning.has(key))
+}

@@ -1,5 +1,5 @@
 // A slow, plain model of what steps do, one element at a time, and ways to generate changes for it.
-// `apply` calls nothing in the package.
+// `apply` and `merge` call nothing in the package.
 import changeset { Changeset, Sequence, Setting, Step }
 
 // With so few keys and values, random changes often conflict.
@@ -25,6 +25,46 @@ pub fn apply(steps: [Step<Int, Label, Bool>], cells: [Cell]) -> List<Cell> {
 
   if at != cells.size { panic("the steps cover {at} of {cells.size} cells") }
   made
+}
+
+// What two concurrent changes should make between them.
+pub fn merge(
+  winner: [Step<Int, Label, Bool>],
+  loser: [Step<Int, Label, Bool>],
+  cells: [Cell],
+) -> List<Cell> {
+  var made = List<Cell>()
+  for at in 0..=cells.size {
+    made += inserted_at(winner, at) + inserted_at(loser, at)
+    if patch_at(winner, at) is some(winning) and patch_at(loser, at) is some(losing) {
+      made.push(relabeled(relabeled(cells[at], losing), winning))
+    }
+  }
+
+  made
+}
+
+fn inserted_at(steps: [Step<Int, Label, Bool>], place: Int) -> List<Cell> {
+  var inserted = List<Cell>(), at = 0
+  for step in steps {
+    match step {
+      :retain(count, _) | :delete(count) => at += count
+      :insert(ids, labels) => if at == place { inserted += ids.map(id => Cell { id, labels }) }
+    }
+  }
+
+  inserted
+}
+
+// This is none unless the steps retain an element at that place.
+fn patch_at(steps: [Step<Int, Label, Bool>], place: Int) -> Map<Label, Setting<Bool>>? {
+  var at = 0
+  for step in steps {
+    if step is :retain(count, patch) and at <= place < at + count { return patch }
+    if step is :retain(count, _) | :delete(count) { at += count }
+  }
+
+  none
 }
 
 fn relabeled(cell: Cell, patch: Map<Label, Setting<Bool>>) -> Cell {

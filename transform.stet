@@ -1,0 +1,68 @@
+part of changeset
+
+pub type Side = ours | theirs
+
+// Two concurrent changes, each rewritten to be applied after the other one's original.
+pub data Transformed<T: Copy + Owned, K: Key + Copy + Owned, V: Equal + Copy + Owned> {
+  ours: Changeset<T, K, V>,
+  theirs: Changeset<T, K, V>,
+}
+
+// Transforms our change and theirs, which were made to the same sequence. Applying ours and then
+// `result.theirs` gives the same sequence as applying theirs and then `result.ours`.
+//
+// Where both insert at one place, the winner's elements come first. Where both set or clear one
+// attribute of an element, the winner's setting stands. If each person makes this call for
+// themselves, one has to pass `:ours` and the other `:theirs`.
+pub fn Changeset.transform(self, theirs: Changeset<T, K, V>, winner: Side) -> Transformed<T, K, V>
+    fails LengthMismatch | TooLong {
+  theirs.check_fits(@size_before)
+
+  match winner {
+    :ours => {
+      (winning, losing) = transform_pair(self, theirs)
+      Transformed { ours: winning, theirs: losing }
+    }
+    :theirs => {
+      (winning, losing) = transform_pair(theirs, self)
+      Transformed { ours: losing, theirs: winning }
+    }
+  }
+}
+
+// Returns the winner's change as it applies after the loser's, and then the reverse.
+fn transform_pair<T: Copy + Owned, K: Key + Copy + Owned, V: Equal + Copy + Owned>(
+  winning: Changeset<T, K, V>,
+  losing: Changeset<T, K, V>,
+) -> (Changeset<T, K, V>, Changeset<T, K, V>) fails TooLong {
+  // Both readers stay at the same place in the sequence that the changes were made to.
+  var winner = Reader { steps: winning.steps }, loser = Reader { steps: losing.steps }
+  var new_winning = Changeset<T, K, V>.new(), new_losing = Changeset<T, K, V>.new()
+  loop {
+    match (winner.peek(), loser.peek()) {
+      // This arm has to be first, for the winner's insertions to come before the loser's.
+      (:insert(elements, attributes), _) => {
+        new_winning = new_winning.insert(elements, attributes)
+        new_losing = new_losing.retain(elements.size)
+        winner.advance(elements.size)
+      }
+      (_, :insert(elements, attributes)) => {
+        new_winning = new_winning.retain(elements.size)
+        new_losing = new_losing.insert(elements, attributes)
+        loser.advance(elements.size)
+      }
+      (:retain(_, winning_patch), :retain(_, losing_patch)) => {
+        count = advance_together(edit winner, edit loser)
+        new_winning = new_winning.retain(count, winning_patch)
+        new_losing = new_losing.retain(count, uncontested(losing_patch, winning_patch))
+      }
+      (:delete(_), :retain(_, _)) =>
+        new_winning.add_delete(advance_together(edit winner, edit loser))
+      (:retain(_, _), :delete(_)) =>
+        new_losing.add_delete(advance_together(edit winner, edit loser))
+      (:delete(_), :delete(_)) => _ = advance_together(edit winner, edit loser)
+      (:end, :end) => return (new_winning, new_losing)
+      (:end, _) | (_, :end) => panic("changes to the same sequence end together")
+    }
+  }
+}
