@@ -5,7 +5,7 @@
 
 pub module
 
-part attributes, compose, invert, reader, sequence, transform
+part attributes, compose, invert, positions, reader, sequence, transform
 
 // An element's attributes, such as a character's formatting or a track's labels.
 pub type Attributes<K: Key, V> = Map<K, V>
