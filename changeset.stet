@@ -5,7 +5,12 @@
 
 pub module
 
-part attributes, compose, invert, positions, reader, sequence, transform
+part attributes, compose, invert, meaning, positions, reader, sequence, transform
+
+must not panic
+
+// The largest Size.
+const max_size = 1 << 56
 
 // An element's attributes, such as a character's formatting or a track's labels.
 pub type Attributes<K: Key, V> = Map<K, V>
@@ -30,6 +35,8 @@ pub type Changeset<T: Copy + Owned, K: Key + Copy + Owned, V: Equal + Copy + Own
   pub readonly size_before: Size,
   pub readonly size_after: Size,
 }
+  claim @size_before == consumed(@steps) and @size_after == produced(@steps)
+  claim every step in @steps { step.length() > 0 }
 
 Changeset is Equal
 
@@ -57,8 +64,16 @@ pub fn Changeset.new() -> Changeset<T, K, V> {
 
 // Builds a change from any list of steps, such as one that came from another machine.
 pub fn Changeset.of(steps: [Step<T, K, V>]) -> Changeset<T, K, V> fails TooLong {
+  claim fails == (max(consumed(steps), produced(steps)) > max_size)
+  claim if succeeds {
+    result.size_before == consumed(steps) and result.size_after == produced(steps)
+  }
+
   var change = Changeset<T, K, V>.new()
-  for step in steps {
+  for index, step in steps {
+    invariant change.size_before == consumed(steps[..index])
+      and change.size_after == produced(steps[..index])
+
     change = match step {
       :retain(count, patch) => change.retain(count, patch)
       :insert(elements, attributes) => change.insert(elements, attributes)
@@ -101,12 +116,15 @@ fn Changeset.check_fits(self, size: Size) fails LengthMismatch {
 }
 
 fn check_size(size: Int) fails TooLong {
-  if Size.of(size) is none { fail TooLong {} }
+  if size > max_size { fail TooLong {} }
 }
 
 // Every step is added by one of the three methods below, which keep the normal form.
 
 fn Changeset.add_retain(edit self, count: Size, patch: Patch<K, V>) {
+  proved require @size_before + count <= max_size and @size_after + count <= max_size
+  claim @size_before == old @size_before + count and @size_after == old @size_after + count
+
   if count == 0 { return }
   @size_before += count
   @size_after += count
@@ -118,6 +136,9 @@ fn Changeset.add_retain(edit self, count: Size, patch: Patch<K, V>) {
 }
 
 fn Changeset.add_insert(edit self, elements: [T], attributes: Attributes<K, V>) {
+  proved require @size_after + elements.size <= max_size
+  claim @size_before == old @size_before and @size_after == old @size_after + elements.size
+
   if elements.is_empty() { return }
   @size_after += elements.size
 
@@ -132,6 +153,9 @@ fn Changeset.add_insert(edit self, elements: [T], attributes: Attributes<K, V>) 
 }
 
 fn Changeset.add_delete(edit self, count: Size) {
+  proved require @size_before + count <= max_size
+  claim @size_before == old @size_before + count and @size_after == old @size_after
+
   if count == 0 { return }
   @size_before += count
   if edit @steps.last() is :delete(last_count) {

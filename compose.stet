@@ -4,12 +4,24 @@ part of changeset
 // sequence of the size that this one makes.
 pub fn Changeset.compose(self, next: Changeset<T, K, V>) -> Changeset<T, K, V>
     fails LengthMismatch {
+  claim fails == (next.size_before != @size_after)
+  claim if succeeds {
+    result.size_before == @size_before and result.size_after == next.size_after
+  }
+
+  claim terminates
+
   next.check_fits(@size_after)
 
   // Both readers stay at the same place in the sequence that lies between the two changes.
   var first = Reader { steps: @steps }, second = Reader { steps: next.steps }
   var both = Changeset<T, K, V>.new()
   loop {
+    invariant identical(first.steps, @steps) and identical(second.steps, next.steps)
+    invariant first.produced() == second.consumed()
+    invariant both.size_before == first.consumed() and both.size_after == second.produced()
+    decreases first.steps.size - first.index + second.steps.size - second.index
+
     match (first.peek(), second.peek()) {
       (:delete(count), _) => {
         both.add_delete(count)

@@ -5,12 +5,24 @@ part of changeset
 // can't tell it from another sequence of the same size.
 pub fn Changeset.invert(self, original: Sequence<T, K, V>) -> Changeset<T, K, V>
     fails LengthMismatch {
+  claim fails == (@size_before != original.size())
+  claim if succeeds {
+    result.size_before == @size_after and result.size_after == @size_before
+  }
+
+  claim terminates
+
   @check_fits(original.size())
 
   // Both readers stay at the same place in the original.
   var runs = Reader { steps: original.content.steps }, change = Reader { steps: @steps }
   var inverse = Changeset<T, K, V>.new()
   loop {
+    invariant identical(runs.steps, original.content.steps) and identical(change.steps, @steps)
+    invariant runs.produced() == change.consumed()
+    invariant inverse.size_before == change.produced() and inverse.size_after == change.consumed()
+    decreases runs.steps.size - runs.index + change.steps.size - change.index
+
     match (runs.peek(), change.peek()) {
       (_, :insert(elements, _)) => {
         inverse.add_delete(elements.size)

@@ -15,11 +15,17 @@ BadPosition is Shown {
 // Returns where a cursor ends up after this change. A position counts the elements before the
 // cursor, so it runs from 0 to `size_before`.
 pub fn Changeset.map_position(self, position: Int, anchor: Anchor) -> Size fails BadPosition {
+  claim fails == not 0 <= position <= @size_before
+  claim if succeeds { result <= @size_after }
+
   if not 0 <= position <= @size_before { fail BadPosition { position, size: @size_before } }
 
   // `after_retained` is the new position just after the last retained element so far.
   var before: Size = 0, after: Size = 0, after_retained: Size = 0
-  for step in @steps {
+  for index, step in @steps {
+    invariant before == consumed(@steps[..index]) and after == produced(@steps[..index])
+    invariant after_retained <= after
+
     match step {
       :retain(count, _) => {
         if anchor == :left and position <= before { break }

@@ -4,6 +4,12 @@ part of changeset
 
 // `offset` counts the elements of `steps[index]` that have been read.
 type Reader<T, K: Key, V> { steps: [Step<T, K, V>], index: Size = 0, offset: Size = 0 }
+  claim every step in @steps { step.length() > 0 }
+  claim if @index < @steps.size {
+    @offset < @steps[@index].length()
+  } else {
+    @index == @steps.size and @offset == 0
+  }
 
 // The unread part of a step.
 type Piece<T, K: Key, V> =
@@ -13,6 +19,16 @@ type Piece<T, K: Key, V> =
   | end
 
 fn Reader.peek(self) -> Piece<T, K, V> {
+  claim (result is :end) == (@index == @steps.size)
+  claim match result {
+    :retain(count, _) =>
+      @consumed() + count <= consumed(@steps) and @produced() + count <= produced(@steps)
+    :insert(elements, _) =>
+      @consumed() <= consumed(@steps) and @produced() + elements.size <= produced(@steps)
+    :delete(count) => @consumed() + count <= consumed(@steps) and @produced() <= produced(@steps)
+    :end => @consumed() == consumed(@steps) and @produced() == produced(@steps)
+  }
+
   step = @steps.get(@index) else return :end
   match step {
     :retain(count, patch) => :retain(count - @offset, patch)
@@ -23,23 +39,53 @@ fn Reader.peek(self) -> Piece<T, K, V> {
 
 // Passes over `count` elements of the piece that `peek` returns.
 fn Reader.advance(edit self, count: Size) {
+  proved require @index < @steps.size and count <= @piece_length()
+  claim @has_advanced(old self, count)
+
   @offset += count
   if @offset == @steps[@index].length() { (@index, @offset) = (@index + 1, 0) }
 }
 
 // Moves both readers to the end of the shorter piece, and returns its length.
 fn advance_together<T, K: Key, V>(edit one: Reader<T, K, V>, edit other: Reader<T, K, V>) -> Size {
+  proved require one.index < one.steps.size and other.index < other.steps.size
+  claim result == min((old one).piece_length(), (old other).piece_length())
+  claim one.has_advanced(old one, result) and other.has_advanced(old other, result)
+  claim one.index + other.index > old one.index + old other.index
+
   count = min(one.piece_length(), other.piece_length())
   one.advance(count)
   other.advance(count)
   count
 }
 
-fn Reader.piece_length(self) -> Size { @steps[@index].length() - @offset }
+fn Reader.piece_length(self) -> Size {
+  proved require @index < @steps.size
+
+  @steps[@index].length() - @offset
+}
 
 fn Step.length(self) -> Size {
   match self {
     :retain(count, _) | :delete(count) => count
     :insert(elements, _) => elements.size
   }
+}
+
+// How far the reader has got in the sequence before the change.
+spec fn Reader.consumed(self) -> Int {
+  consumed(@steps[..@index]) + if @steps.get(@index) is :insert(_, _) { 0 } else { @offset }
+}
+
+// How far it has got in the sequence after the change.
+spec fn Reader.produced(self) -> Int {
+  produced(@steps[..@index]) + if @steps.get(@index) is :delete(_) { 0 } else { @offset }
+}
+
+spec fn Reader.has_advanced(self, earlier: Reader<T, K, V>, count: Int) -> Bool {
+  step = earlier.steps.get(earlier.index) else return false
+  identical(@steps, earlier.steps)
+    and @index == earlier.index + (if count == step.length() - earlier.offset { 1 } else { 0 })
+    and @consumed() == earlier.consumed() + (if step is :insert(_, _) { 0 } else { count })
+    and @produced() == earlier.produced() + (if step is :delete(_) { 0 } else { count })
 }

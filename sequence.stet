@@ -7,6 +7,8 @@ part of changeset
 pub type Sequence<T: Copy + Owned, K: Key + Copy + Owned, V: Equal + Copy + Owned> {
   content: Changeset<T, K, V>,
 }
+  claim @content.size_before == 0
+  claim every step in @content.steps { step is :insert(_, _) }
 
 Sequence is Equal
 
@@ -27,6 +29,9 @@ pub fn Sequence.of(elements: [T], attributes: Attributes<K, V> = Map()) -> Seque
 // Returns the sequence that a change makes of this one. It fails unless the change is for a
 // sequence of this size.
 pub fn Sequence.apply(self, change: Changeset<T, K, V>) -> Sequence<T, K, V> fails LengthMismatch {
+  claim fails == (change.size_before != @size())
+  claim if succeeds { result.size() == change.size_after }
+
   Sequence { content: @content.compose(change) }
 }
 
@@ -35,7 +40,9 @@ pub fn Sequence.size(self) -> Size { @content.size_after }
 // Returns one element and its attributes. It searches the runs, so use `runs` to visit them all.
 pub fn Sequence.get(self, index: Int) -> Item<T, K, V>? {
   var start = 0
-  for step in @content.steps {
+  for at, step in @content.steps {
+    invariant start == produced(@content.steps[..at])
+
     Run { elements, attributes } = step.as_run()
     if start <= index < start + elements.size {
       return Item { element: elements[index - start], attributes }
@@ -61,6 +68,8 @@ pub fn Sequence.runs(self) -> List<Run<T, K, V>> { @content.steps.map(step => st
 pub fn Sequence.as_change(self) -> read Changeset<T, K, V> { @content }
 
 fn Step.as_run(self) -> Run<T, K, V> {
+  proved require self is :insert(_, _)
+
   :insert(elements, attributes) = self else panic("a change to an empty sequence only inserts")
   Run { elements, attributes }
 }

@@ -16,6 +16,16 @@ pub data Transformed<T: Copy + Owned, K: Key + Copy + Owned, V: Equal + Copy + O
 // themselves, one has to pass `:ours` and the other `:theirs`.
 pub fn Changeset.transform(self, theirs: Changeset<T, K, V>, winner: Side) -> Transformed<T, K, V>
     fails LengthMismatch | TooLong {
+  claim (fails LengthMismatch) == (theirs.size_before != @size_before)
+  claim if fails TooLong { @size_after + theirs.size_after > max_size }
+  claim if succeeds {
+    result.ours.size_before == theirs.size_after
+      and result.theirs.size_before == @size_after
+      and result.ours.size_after == result.theirs.size_after
+  }
+
+  claim terminates
+
   theirs.check_fits(@size_before)
 
   match winner {
@@ -35,10 +45,27 @@ fn transform_pair<T: Copy + Owned, K: Key + Copy + Owned, V: Equal + Copy + Owne
   winning: Changeset<T, K, V>,
   losing: Changeset<T, K, V>,
 ) -> (Changeset<T, K, V>, Changeset<T, K, V>) fails TooLong {
+  proved require winning.size_before == losing.size_before
+  claim if fails { winning.size_after + losing.size_after > max_size }
+  claim if succeeds {
+    result.0.size_before == losing.size_after
+      and result.1.size_before == winning.size_after
+      and result.0.size_after == result.1.size_after
+  }
+
   // Both readers stay at the same place in the sequence that the changes were made to.
   var winner = Reader { steps: winning.steps }, loser = Reader { steps: losing.steps }
   var new_winning = Changeset<T, K, V>.new(), new_losing = Changeset<T, K, V>.new()
   loop {
+    invariant identical(winner.steps, winning.steps) and identical(loser.steps, losing.steps)
+    invariant winner.consumed() == loser.consumed()
+    invariant new_winning.size_before == loser.produced()
+      and new_losing.size_before == winner.produced()
+    invariant new_winning.size_after
+      == new_losing.size_after
+      <= winner.produced() + loser.produced()
+    decreases winner.steps.size - winner.index + loser.steps.size - loser.index
+
     match (winner.peek(), loser.peek()) {
       // This arm has to be first, for the winner's insertions to come before the loser's.
       (:insert(elements, attributes), _) => {
