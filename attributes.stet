@@ -5,6 +5,14 @@ fn patched<K: Key + Copy, V: Copy>(
   attributes: Attributes<K, V>,
   patch: Patch<K, V>,
 ) -> Attributes<K, V> {
+  claim every key: K {
+    identical(result.get(key), match patch.get(key) {
+      some(:set(value)) => some(value)
+      some(:clear) => none
+      none => attributes.get(key)
+    })
+  }
+
   var updated = copy attributes
   for key, setting in patch {
     match setting {
@@ -18,6 +26,10 @@ fn patched<K: Key + Copy, V: Copy>(
 
 // One patch that does what two do in turn.
 fn composed_patch<K: Key + Copy, V: Copy>(first: Patch<K, V>, second: Patch<K, V>) -> Patch<K, V> {
+  claim every key: K {
+    identical(result.get(key), if second.has(key) { second.get(key) } else { first.get(key) })
+  }
+
   var both = copy first
   for key, setting in second { both[key] = setting }
   both

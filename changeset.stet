@@ -6,6 +6,7 @@
 pub module
 
 part attributes, compose, invert, meaning, positions, reader, sequence, transform
+part proofs/lemmas
 
 must not panic
 
@@ -37,6 +38,7 @@ pub type Changeset<T: Copy + Owned, K: Key + Copy + Owned, V: Equal + Copy + Own
 }
   claim @size_before == consumed(@steps) and @size_after == produced(@steps)
   claim every step in @steps { step.length() > 0 }
+  claim every index in 1..@steps.size { may_follow(@steps[index - 1], @steps[index]) }
 
 Changeset is Equal
 
@@ -124,6 +126,18 @@ fn check_size(size: Int) fails TooLong {
 fn Changeset.add_retain(edit self, count: Size, patch: Patch<K, V>) {
   proved require @size_before + count <= max_size and @size_after + count <= max_size
   claim @size_before == old @size_before + count and @size_after == old @size_after + count
+  claim every key: K {
+    every index in 0..@size_after {
+      identical(
+        source(@steps, index, key),
+        if index < old @size_after {
+          source(old @steps, index, key)
+        } else {
+          :retained(old @size_before + index - old @size_after, patch.get(key))
+        },
+      )
+    }
+  }
 
   if count == 0 { return }
   @size_before += count
@@ -138,6 +152,18 @@ fn Changeset.add_retain(edit self, count: Size, patch: Patch<K, V>) {
 fn Changeset.add_insert(edit self, elements: [T], attributes: Attributes<K, V>) {
   proved require @size_after + elements.size <= max_size
   claim @size_before == old @size_before and @size_after == old @size_after + elements.size
+  claim every key: K {
+    every index in 0..@size_after {
+      identical(
+        source(@steps, index, key),
+        if index < old @size_after {
+          source(old @steps, index, key)
+        } else {
+          :inserted(elements[index - old @size_after], attributes.get(key))
+        },
+      )
+    }
+  }
 
   if elements.is_empty() { return }
   @size_after += elements.size
@@ -155,6 +181,11 @@ fn Changeset.add_insert(edit self, elements: [T], attributes: Attributes<K, V>) 
 fn Changeset.add_delete(edit self, count: Size) {
   proved require @size_before + count <= max_size
   claim @size_before == old @size_before + count and @size_after == old @size_after
+  claim every key: K {
+    every index in 0..@size_after {
+      identical(source(@steps, index, key), source(old @steps, index, key))
+    }
+  }
 
   if count == 0 { return }
   @size_before += count

@@ -9,6 +9,10 @@ pub fn Changeset.compose(self, next: Changeset<T, K, V>) -> Changeset<T, K, V>
     result.size_before == @size_before and result.size_after == next.size_after
   }
 
+  claim if succeeds {
+    composes(result.steps, @steps, next.steps, result.size_after)
+  }
+
   claim terminates
 
   next.check_fits(@size_after)
@@ -20,6 +24,7 @@ pub fn Changeset.compose(self, next: Changeset<T, K, V>) -> Changeset<T, K, V>
     invariant identical(first.steps, @steps) and identical(second.steps, next.steps)
     invariant first.produced() == second.consumed()
     invariant both.size_before == first.consumed() and both.size_after == second.produced()
+    invariant composes(both.steps, @steps, next.steps, both.size_after)
     decreases first.steps.size - first.index + second.steps.size - second.index
 
     match (first.peek(), second.peek()) {

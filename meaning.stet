@@ -14,3 +14,69 @@ spec fn produced<T, K: Key, V>(steps: [Step<T, K, V>]) -> Int {
 
   steps.sum(step => if step is :delete(_) { 0 } else { step.length() })
 }
+
+// Where one element of a change's result comes from, and what becomes of one of its attributes.
+// It's either the old element at some index, with the attribute's setting if the change has one, or
+// a new element, with the attribute's value if it has one.
+spec type Source<T, V> = retained(Int, Setting<V>?) | inserted(T, V?) | nowhere
+
+// The source of the element at `index` in the result of these steps.
+spec fn source<T, K: Key, V>(steps: [Step<T, K, V>], index: Int, key: K) -> Source<T, V> {
+  claim (result is not :nowhere) == (0 <= index < produced(steps))
+  claim if result is :retained(origin, _) { 0 <= origin < consumed(steps) }
+
+  if steps.size == 0 { return :nowhere }
+  earlier = steps[..steps.size - 1]
+  offset = index - produced(earlier)
+  if offset < 0 { return source(earlier, index, key) }
+  steps[steps.size - 1].source(consumed(earlier), offset, key)
+}
+
+// The same for one step, which starts at index `start` of the sequence before the change.
+spec fn Step.source(self, start: Int, offset: Int, key: K) -> Source<T, V> {
+  match self {
+    :retain(count, patch) if 0 <= offset < count => :retained(start + offset, patch.get(key))
+    :insert(elements, attributes) if 0 <= offset < elements.size =>
+      :inserted(elements[offset], attributes.get(key))
+    else => :nowhere
+  }
+}
+
+// Follows a source back through the change that came before its own.
+spec fn Source.through<T, V, K: Key>(self, earlier: [Step<T, K, V>], key: K) -> Source<T, V> {
+  :retained(index, setting) = self else return self
+  source(earlier, index, key).then(setting)
+}
+
+spec fn Source.then(self, setting: Setting<V>?) -> Source<T, V> {
+  later = setting else return self
+  match self {
+    :retained(index, _) => :retained(index, later)
+    :inserted(element, _) => :inserted(element, if later is :set(value) { value } else { none })
+    :nowhere => :nowhere
+  }
+}
+
+// Whether the steps `both` do what `first` and then `second` do, for the first `size` elements.
+spec fn composes<T, K: Key, V>(
+  both: [Step<T, K, V>],
+  first: [Step<T, K, V>],
+  second: [Step<T, K, V>],
+  size: Int,
+) -> Bool {
+  every key: K {
+    every index in 0..size {
+      identical(source(both, index, key), source(second, index, key).through(first, key))
+    }
+  }
+}
+
+// Whether two steps can be neighbors in the normal form.
+spec fn may_follow<T, K: Key, V: Equal>(earlier: Step<T, K, V>, later: Step<T, K, V>) -> Bool {
+  match (earlier, later) {
+    (:retain(_, first), :retain(_, second)) => first != second
+    (:insert(_, first), :insert(_, second)) => first != second
+    (:delete(_), _) => later is :retain(_, _)
+    else => true
+  }
+}

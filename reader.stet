@@ -29,7 +29,19 @@ fn Reader.peek(self) -> Piece<T, K, V> {
     :end => @consumed() == consumed(@steps) and @produced() == produced(@steps)
   }
 
+  claim every key: K {
+    every index in @produced()..@produced() + result.produced() {
+      identical(source(@steps, index, key), match result {
+        :retain(_, patch) => :retained(@consumed() + index - @produced(), patch.get(key))
+        :insert(elements, attributes) =>
+          :inserted(elements[index - @produced()], attributes.get(key))
+        else => :nowhere
+      })
+    }
+  }
+
   step = @steps.get(@index) else return :end
+  proof sources_of_step(@steps, @index)
   match step {
     :retain(count, patch) => :retain(count - @offset, patch)
     :insert(elements, attributes) => :insert(elements[@offset..], attributes)
@@ -74,11 +86,13 @@ fn Step.length(self) -> Size {
 
 // How far the reader has got in the sequence before the change.
 spec fn Reader.consumed(self) -> Int {
+  opaque
   consumed(@steps[..@index]) + if @steps.get(@index) is :insert(_, _) { 0 } else { @offset }
 }
 
 // How far it has got in the sequence after the change.
 spec fn Reader.produced(self) -> Int {
+  opaque
   produced(@steps[..@index]) + if @steps.get(@index) is :delete(_) { 0 } else { @offset }
 }
 
@@ -88,4 +102,12 @@ spec fn Reader.has_advanced(self, earlier: Reader<T, K, V>, count: Int) -> Bool 
     and @index == earlier.index + (if count == step.length() - earlier.offset { 1 } else { 0 })
     and @consumed() == earlier.consumed() + (if step is :insert(_, _) { 0 } else { count })
     and @produced() == earlier.produced() + (if step is :delete(_) { 0 } else { count })
+}
+
+spec fn Piece.produced(self) -> Int {
+  match self {
+    :retain(count, _) => count
+    :insert(elements, _) => elements.size
+    :delete(_) | :end => 0
+  }
 }

@@ -31,6 +31,9 @@ pub fn Sequence.of(elements: [T], attributes: Attributes<K, V> = Map()) -> Seque
 pub fn Sequence.apply(self, change: Changeset<T, K, V>) -> Sequence<T, K, V> fails LengthMismatch {
   claim fails == (change.size_before != @size())
   claim if succeeds { result.size() == change.size_after }
+  claim if succeeds {
+    composes(result.content.steps, @content.steps, change.steps, result.size())
+  }
 
   Sequence { content: @content.compose(change) }
 }
@@ -39,12 +42,23 @@ pub fn Sequence.size(self) -> Size { @content.size_after }
 
 // Returns one element and its attributes. It searches the runs, so use `runs` to visit them all.
 pub fn Sequence.get(self, index: Int) -> Item<T, K, V>? {
+  claim (result is not none) == (0 <= index < @size())
+  claim if result is some(item) {
+    every key: K {
+      identical(
+        source(@content.steps, index, key),
+        :inserted(item.element, item.attributes.get(key)),
+      )
+    }
+  }
+
   var start = 0
   for at, step in @content.steps {
-    invariant start == produced(@content.steps[..at])
+    invariant start == produced(@content.steps[..at]) and not 0 <= index < start
 
     Run { elements, attributes } = step.as_run()
     if start <= index < start + elements.size {
+      proof sources_of_step(@content.steps, at)
       return Item { element: elements[index - start], attributes }
     }
 

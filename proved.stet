@@ -1,0 +1,17 @@
+// The package's laws. Each is a function that makes the real calls, and is proved to return true.
+// This file has no "pub module" line, so the package's users can't import it.
+import ./changeset { Changeset, Sequence, equal_by_sources }
+
+pub type Page = Sequence<Char, Text, Int>
+pub type Edit = Changeset<Char, Text, Int>
+
+// Applying a composition gives what applying its parts in turn gives.
+pub fn composing_equals_applying_in_turn(start: Page, first: Edit, second: Edit) -> Bool {
+  require first.size_before == start.size(), second.size_before == first.size_after
+  claim succeeds and result
+
+  at_once = start.apply(first.compose(second))
+  in_turn = start.apply(first).apply(second)
+  proof equal_by_sources(at_once, in_turn)
+  at_once == in_turn
+}
