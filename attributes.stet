@@ -6,11 +6,7 @@ fn patched<K: Key + Copy, V: Copy>(
   patch: Patch<K, V>,
 ) -> Attributes<K, V> {
   claim every key: K {
-    identical(result.get(key), match patch.get(key) {
-      some(:set(value)) => some(value)
-      some(:clear) => none
-      none => attributes.get(key)
-    })
+    identical(result.get(key), value_after(attributes.get(key), patch.get(key)))
   }
 
   var updated = copy attributes
@@ -41,6 +37,13 @@ fn inverse_patch<K: Key + Copy, V: Equal + Copy>(
   patch: Patch<K, V>,
   original: Attributes<K, V>,
 ) -> Patch<K, V> {
+  claim every key: K {
+    identical(
+      value_after(value_after(original.get(key), patch.get(key)), result.get(key)),
+      original.get(key),
+    )
+  }
+
   var inverse = Patch<K, V>()
   for key, setting in patch {
     restoring: Setting<V> = if original.get(key) is some(value) { :set(value) } else { :clear }

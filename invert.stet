@@ -10,6 +10,10 @@ pub fn Changeset.invert(self, original: Sequence<T, K, V>) -> Changeset<T, K, V>
     result.size_before == @size_after and result.size_after == @size_before
   }
 
+  claim if succeeds {
+    restores(result.steps, @steps, original.content.steps, @size_before)
+  }
+
   claim terminates
 
   @check_fits(original.size())
@@ -21,6 +25,7 @@ pub fn Changeset.invert(self, original: Sequence<T, K, V>) -> Changeset<T, K, V>
     invariant identical(runs.steps, original.content.steps) and identical(change.steps, @steps)
     invariant runs.produced() == change.consumed()
     invariant inverse.size_before == change.produced() and inverse.size_after == change.consumed()
+    invariant restores(inverse.steps, @steps, original.content.steps, inverse.size_after)
     decreases runs.steps.size - runs.index + change.steps.size - change.index
 
     match (runs.peek(), change.peek()) {

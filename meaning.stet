@@ -49,11 +49,18 @@ spec fn Source.through<T, V, K: Key>(self, earlier: [Step<T, K, V>], key: K) -> 
 }
 
 spec fn Source.then(self, setting: Setting<V>?) -> Source<T, V> {
-  later = setting else return self
   match self {
-    :retained(index, _) => :retained(index, later)
-    :inserted(element, _) => :inserted(element, if later is :set(value) { value } else { none })
+    :retained(index, earlier) => :retained(index, if setting is none { earlier } else { setting })
+    :inserted(element, value) => :inserted(element, value_after(value, setting))
     :nowhere => :nowhere
+  }
+}
+
+spec fn value_after<V>(value: V?, setting: Setting<V>?) -> V? {
+  match setting {
+    some(:set(new_value)) => some(new_value)
+    some(:clear) => none
+    none => value
   }
 }
 
@@ -78,5 +85,22 @@ spec fn may_follow<T, K: Key, V: Equal>(earlier: Step<T, K, V>, later: Step<T, K
     (:insert(_, first), :insert(_, second)) => first != second
     (:delete(_), _) => later is :retain(_, _)
     else => true
+  }
+}
+
+// Whether applying `inverse` after `change` gives back the first `size` elements of `original`.
+spec fn restores<T, K: Key, V>(
+  inverse: [Step<T, K, V>],
+  change: [Step<T, K, V>],
+  original: [Step<T, K, V>],
+  size: Int,
+) -> Bool {
+  every key: K {
+    every index in 0..size {
+      identical(
+        source(inverse, index, key).through(change, key).through(original, key),
+        source(original, index, key),
+      )
+    }
   }
 }

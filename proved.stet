@@ -15,3 +15,13 @@ pub fn composing_equals_applying_in_turn(start: Page, first: Edit, second: Edit)
   proof equal_by_sources(at_once, in_turn)
   at_once == in_turn
 }
+
+// An inverse restores the original sequence.
+pub fn an_inverse_restores(original: Page, change: Edit) -> Bool {
+  require change.size_before == original.size()
+  claim succeeds and result
+
+  restored = original.apply(change).apply(change.invert(original))
+  proof equal_by_sources(restored, original)
+  restored == original
+}
