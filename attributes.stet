@@ -55,5 +55,9 @@ fn inverse_patch<K: Key + Copy, V: Equal + Copy>(
 
 // The part of a losing patch that's about attributes which the winning one leaves alone.
 fn uncontested<K: Key + Copy, V: Copy>(losing: Patch<K, V>, winning: Patch<K, V>) -> Patch<K, V> {
+  claim every key: K {
+    identical(result.get(key), if winning.has(key) { none } else { losing.get(key) })
+  }
+
   losing.filter((key, _) => not winning.has(key))
 }

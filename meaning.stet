@@ -104,3 +104,22 @@ spec fn restores<T, K: Key, V>(
     }
   }
 }
+
+// Whether `first` and then `after_first` do what `second` and then `after_second` do, for the first
+// `size` elements.
+spec fn converge<T, K: Key, V>(
+  first: [Step<T, K, V>],
+  after_first: [Step<T, K, V>],
+  second: [Step<T, K, V>],
+  after_second: [Step<T, K, V>],
+  size: Int,
+) -> Bool {
+  every key: K {
+    every index in 0..size {
+      identical(
+        source(after_first, index, key).through(first, key),
+        source(after_second, index, key).through(second, key),
+      )
+    }
+  }
+}

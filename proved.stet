@@ -1,6 +1,6 @@
 // The package's laws. Each is a function that makes the real calls, and is proved to return true.
 // This file has no "pub module" line, so the package's users can't import it.
-import ./changeset { Changeset, Sequence, equal_by_sources }
+import ./changeset { Changeset, Sequence, Side, equal_by_sources }
 
 pub type Page = Sequence<Char, Text, Int>
 pub type Edit = Changeset<Char, Text, Int>
@@ -24,4 +24,18 @@ pub fn an_inverse_restores(original: Page, change: Edit) -> Bool {
   restored = original.apply(change).apply(change.invert(original))
   proof equal_by_sources(restored, original)
   restored == original
+}
+
+// Two concurrent changes reach the same sequence in either order. The limit on their sizes rules
+// out TooLong.
+pub fn concurrent_changes_converge(start: Page, ours: Edit, theirs: Edit, winner: Side) -> Bool {
+  require ours.size_before == start.size(), theirs.size_before == start.size()
+  require ours.size_after + theirs.size_after <= 1 << 56
+  claim succeeds and result
+
+  after = ours.transform(theirs, winner)
+  here = start.apply(ours).apply(after.theirs)
+  there = start.apply(theirs).apply(after.ours)
+  proof equal_by_sources(here, there)
+  here == there
 }

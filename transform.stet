@@ -24,6 +24,10 @@ pub fn Changeset.transform(self, theirs: Changeset<T, K, V>, winner: Side) -> Tr
       and result.ours.size_after == result.theirs.size_after
   }
 
+  claim if succeeds {
+    converge(@steps, result.theirs.steps, theirs.steps, result.ours.steps, result.ours.size_after)
+  }
+
   claim terminates
 
   theirs.check_fits(@size_before)
@@ -53,6 +57,10 @@ fn transform_pair<T: Copy + Owned, K: Key + Copy + Owned, V: Equal + Copy + Owne
       and result.0.size_after == result.1.size_after
   }
 
+  claim if succeeds {
+    converge(winning.steps, result.1.steps, losing.steps, result.0.steps, result.0.size_after)
+  }
+
   // Both readers stay at the same place in the sequence that the changes were made to.
   var winner = Reader { steps: winning.steps }, loser = Reader { steps: losing.steps }
   var new_winning = Changeset<T, K, V>.new(), new_losing = Changeset<T, K, V>.new()
@@ -64,6 +72,9 @@ fn transform_pair<T: Copy + Owned, K: Key + Copy + Owned, V: Equal + Copy + Owne
     invariant new_winning.size_after
       == new_losing.size_after
       <= winner.produced() + loser.produced()
+    invariant converge(
+      winning.steps, new_losing.steps, losing.steps, new_winning.steps, new_winning.size_after,
+    )
     decreases winner.steps.size - winner.index + loser.steps.size - loser.index
 
     match (winner.peek(), loser.peek()) {
