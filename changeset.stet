@@ -126,6 +126,10 @@ fn check_size(size: Int) fails TooLong {
 fn Changeset.add_retain(edit self, count: Size, patch: Patch<K, V>) {
   proved require @size_before + count <= max_size and @size_after + count <= max_size
   claim @size_before == old @size_before + count and @size_after == old @size_after + count
+  claim every origin in 0..@size_before {
+    retains(@steps, origin) == (origin >= old @size_before or retains(old @steps, origin))
+  }
+
   claim every key: K {
     every index in 0..@size_after {
       identical(
@@ -152,6 +156,7 @@ fn Changeset.add_retain(edit self, count: Size, patch: Patch<K, V>) {
 fn Changeset.add_insert(edit self, elements: [T], attributes: Attributes<K, V>) {
   proved require @size_after + elements.size <= max_size
   claim @size_before == old @size_before and @size_after == old @size_after + elements.size
+  claim every origin in 0..@size_before { retains(@steps, origin) == retains(old @steps, origin) }
   claim every key: K {
     every index in 0..@size_after {
       identical(
@@ -181,6 +186,7 @@ fn Changeset.add_insert(edit self, elements: [T], attributes: Attributes<K, V>) 
 fn Changeset.add_delete(edit self, count: Size) {
   proved require @size_before + count <= max_size
   claim @size_before == old @size_before + count and @size_after == old @size_after
+  claim every origin in 0..@size_before { retains(@steps, origin) == retains(old @steps, origin) }
   claim every key: K {
     every index in 0..@size_after {
       identical(source(@steps, index, key), source(old @steps, index, key))

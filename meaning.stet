@@ -123,3 +123,34 @@ spec fn converge<T, K: Key, V>(
     }
   }
 }
+
+// Whether these steps keep the element at index `origin` of the sequence before the change.
+spec fn retains<T, K: Key, V>(steps: [Step<T, K, V>], origin: Int) -> Bool {
+  claim if result { 0 <= origin < consumed(steps) }
+
+  if steps.size == 0 { return false }
+  earlier = steps[..steps.size - 1]
+  offset = origin - consumed(earlier)
+  if offset < 0 { return retains(earlier, origin) }
+  steps[steps.size - 1] is :retain(count, _) and offset < count
+}
+
+// Whether `after_first` keeps the first `size` elements that `first` makes, apart from any old ones
+// that the concurrent change `second` deletes.
+spec fn spares<T, K: Key, V>(
+  after_first: [Step<T, K, V>],
+  first: [Step<T, K, V>],
+  second: [Step<T, K, V>],
+  size: Int,
+) -> Bool {
+  every key: K {
+    every index in 0..size {
+      retains(after_first, index)
+        == if source(first, index, key) is :retained(origin, _) {
+          retains(second, origin)
+        } else {
+          true
+        }
+    }
+  }
+}

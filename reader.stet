@@ -29,6 +29,12 @@ fn Reader.peek(self) -> Piece<T, K, V> {
     :end => @consumed() == consumed(@steps) and @produced() == produced(@steps)
   }
 
+  claim if result is :retain(count, _) | :delete(count) {
+    every origin in @consumed()..@consumed() + count {
+      retains(@steps, origin) == (result is :retain(_, _))
+    }
+  }
+
   claim every key: K {
     every index in @produced()..@produced() + result.produced() {
       identical(source(@steps, index, key), match result {

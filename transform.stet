@@ -28,6 +28,12 @@ pub fn Changeset.transform(self, theirs: Changeset<T, K, V>, winner: Side) -> Tr
     converge(@steps, result.theirs.steps, theirs.steps, result.ours.steps, result.ours.size_after)
   }
 
+  // Neither side loses an element to the merge, unless the other side deleted it.
+  claim if succeeds {
+    spares(result.theirs.steps, @steps, theirs.steps, @size_after)
+      and spares(result.ours.steps, theirs.steps, @steps, theirs.size_after)
+  }
+
   claim terminates
 
   theirs.check_fits(@size_before)
@@ -61,6 +67,11 @@ fn transform_pair<T: Copy + Owned, K: Key + Copy + Owned, V: Equal + Copy + Owne
     converge(winning.steps, result.1.steps, losing.steps, result.0.steps, result.0.size_after)
   }
 
+  claim if succeeds {
+    spares(result.1.steps, winning.steps, losing.steps, winning.size_after)
+      and spares(result.0.steps, losing.steps, winning.steps, losing.size_after)
+  }
+
   // Both readers stay at the same place in the sequence that the changes were made to.
   var winner = Reader { steps: winning.steps }, loser = Reader { steps: losing.steps }
   var new_winning = Changeset<T, K, V>.new(), new_losing = Changeset<T, K, V>.new()
@@ -75,6 +86,8 @@ fn transform_pair<T: Copy + Owned, K: Key + Copy + Owned, V: Equal + Copy + Owne
     invariant converge(
       winning.steps, new_losing.steps, losing.steps, new_winning.steps, new_winning.size_after,
     )
+    invariant spares(new_losing.steps, winning.steps, losing.steps, new_losing.size_before)
+    invariant spares(new_winning.steps, losing.steps, winning.steps, new_winning.size_before)
     decreases winner.steps.size - winner.index + loser.steps.size - loser.index
 
     match (winner.peek(), loser.peek()) {

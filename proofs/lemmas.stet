@@ -5,6 +5,10 @@ proof fn sources_of_step<T, K: Key, V>(steps: [Step<T, K, V>], at: Int) {
   require 0 <= at < steps.size
   claim consumed(steps[..at + 1]) <= consumed(steps)
     and produced(steps[..at + 1]) <= produced(steps)
+  claim every origin in consumed(steps[..at])..consumed(steps[..at + 1]) {
+    retains(steps, origin) == (steps[at] is :retain(_, _))
+  }
+
   claim every key: K {
     every index in produced(steps[..at])..produced(steps[..at + 1]) {
       identical(
