@@ -21,7 +21,6 @@ pub fn Changeset.compose(self, next: Changeset<T, K, V>) -> Changeset<T, K, V>
   var first = Reader { steps: @steps }, second = Reader { steps: next.steps }
   var both = Changeset<T, K, V>.new()
   loop {
-    invariant identical(first.steps, @steps) and identical(second.steps, next.steps)
     invariant first.produced() == second.consumed()
     invariant both.size_before == first.consumed() and both.size_after == second.produced()
     invariant composes(both.steps, @steps, next.steps, both.size_after)

@@ -22,7 +22,6 @@ pub fn Changeset.invert(self, original: Sequence<T, K, V>) -> Changeset<T, K, V>
   var runs = Reader { steps: original.content.steps }, change = Reader { steps: @steps }
   var inverse = Changeset<T, K, V>.new()
   loop {
-    invariant identical(runs.steps, original.content.steps) and identical(change.steps, @steps)
     invariant runs.produced() == change.consumed()
     invariant inverse.size_before == change.produced() and inverse.size_after == change.consumed()
     invariant restores(inverse.steps, @steps, original.content.steps, inverse.size_after)

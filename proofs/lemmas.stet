@@ -51,17 +51,13 @@ proof fn runs_are_unique<T: Equal, K: Key, V: Equal>(
     last_run_is_no_longer(other, one)
     one_rest = one[..one.size - 1]
     other_rest = other[..other.size - 1]
-    prove produced(one_rest) == produced(other_rest)
     if one[one.size - 1] is :insert(ours, _) and other[other.size - 1] is :insert(theirs, _) {
-      prove ours.size == theirs.size
       prove every offset in 0..ours.size { ours[offset] == theirs[offset] } by {
         prove identical(
           source(one, produced(one_rest) + offset, some_key),
           source(other, produced(one_rest) + offset, some_key),
         )
       }
-
-      prove ours == theirs
     }
 
     prove same_sources(one_rest, other_rest)
