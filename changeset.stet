@@ -8,7 +8,9 @@ pub module
 part attributes, compose, invert, meaning, positions, reader, sequence, transform
 part proofs/lemmas
 
-must not panic
+// This package uses `require` and `claim never panics`, and not `proved require` or
+// `must not panic`. Those would make each user's release prove the claims again for its own types,
+// and they don't hold where `==` is looser than `identical`, as it is for 0.0 and -0.0.
 
 // The largest Size.
 const max_size = 1 << 56
@@ -71,6 +73,8 @@ pub fn Changeset.of(steps: [Step<T, K, V>]) -> Changeset<T, K, V> fails TooLong 
     result.size_before == consumed(steps) and result.size_after == produced(steps)
   }
 
+  claim never panics
+
   var change = Changeset<T, K, V>.new()
   for index, step in steps {
     invariant change.size_before == consumed(steps[..index])
@@ -89,6 +93,8 @@ pub fn Changeset.of(steps: [Step<T, K, V>]) -> Changeset<T, K, V> fails TooLong 
 // Keeps the next `count` elements, and sets or clears the attributes that the patch names.
 pub fn Changeset.retain(take self, count: Size, patch: Patch<K, V> = Map()) -> Changeset<T, K, V>
     fails TooLong {
+  claim never panics
+
   check_size(@size_before + count)
   check_size(@size_after + count)
   @add_retain(count, patch)
@@ -101,6 +107,8 @@ pub fn Changeset.insert(
   elements: [T],
   attributes: Attributes<K, V> = Map(),
 ) -> Changeset<T, K, V> fails TooLong {
+  claim never panics
+
   check_size(@size_after + elements.size)
   @add_insert(elements, attributes)
   self
@@ -108,6 +116,8 @@ pub fn Changeset.insert(
 
 // Deletes the next `count` elements.
 pub fn Changeset.delete(take self, count: Size) -> Changeset<T, K, V> fails TooLong {
+  claim never panics
+
   check_size(@size_before + count)
   @add_delete(count)
   self
@@ -124,7 +134,7 @@ fn check_size(size: Int) fails TooLong {
 // Every step is added by one of the three methods below, which keep the normal form.
 
 fn Changeset.add_retain(edit self, count: Size, patch: Patch<K, V>) {
-  proved require @size_before + count <= max_size and @size_after + count <= max_size
+  require @size_before + count <= max_size and @size_after + count <= max_size
   claim @size_before == old @size_before + count and @size_after == old @size_after + count
   claim every origin in 0..@size_before {
     retains(@steps, origin) == (origin >= old @size_before or retains(old @steps, origin))
@@ -154,7 +164,7 @@ fn Changeset.add_retain(edit self, count: Size, patch: Patch<K, V>) {
 }
 
 fn Changeset.add_insert(edit self, elements: [T], attributes: Attributes<K, V>) {
-  proved require @size_after + elements.size <= max_size
+  require @size_after + elements.size <= max_size
   claim @size_before == old @size_before and @size_after == old @size_after + elements.size
   claim every origin in 0..@size_before { retains(@steps, origin) == retains(old @steps, origin) }
   claim every key: K {
@@ -184,7 +194,7 @@ fn Changeset.add_insert(edit self, elements: [T], attributes: Attributes<K, V>) 
 }
 
 fn Changeset.add_delete(edit self, count: Size) {
-  proved require @size_before + count <= max_size
+  require @size_before + count <= max_size
   claim @size_before == old @size_before + count and @size_after == old @size_after
   claim every origin in 0..@size_before { retains(@steps, origin) == retains(old @steps, origin) }
   claim every key: K {

@@ -13,6 +13,7 @@ pub fn Changeset.compose(self, next: Changeset<T, K, V>) -> Changeset<T, K, V>
     composes(result.steps, @steps, next.steps, result.size_after)
   }
 
+  claim never panics
   claim terminates
 
   next.check_fits(@size_after)

@@ -14,6 +14,7 @@ pub fn Changeset.invert(self, original: Sequence<T, K, V>) -> Changeset<T, K, V>
     restores(result.steps, @steps, original.content.steps, @size_before)
   }
 
+  claim never panics
   claim terminates
 
   @check_fits(original.size())

@@ -17,6 +17,7 @@ BadPosition is Shown {
 pub fn Changeset.map_position(self, position: Int, anchor: Anchor) -> Size fails BadPosition {
   claim fails == not 0 <= position <= @size_before
   claim if succeeds { result <= @size_after }
+  claim never panics
 
   if not 0 <= position <= @size_before { fail BadPosition { position, size: @size_before } }
 

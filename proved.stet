@@ -39,3 +39,9 @@ pub fn concurrent_changes_converge(start: Page, ours: Edit, theirs: Edit, winner
   proof equal_by_sources(here, there)
   here == there
 }
+
+// The laws don't make these calls, so this has their claims proved for the same types.
+pub fn item_after_cursor(start: Page, change: Edit, cursor: Int) -> Char? {
+  received = Edit.of(change.steps)
+  start.apply(received).get(received.map_position(cursor, :right))?.element
+}

@@ -57,7 +57,7 @@ fn Reader.peek(self) -> Piece<T, K, V> {
 
 // Passes over `count` elements of the piece that `peek` returns.
 fn Reader.advance(edit self, count: Size) {
-  proved require @index < @steps.size and count <= @piece_length()
+  require @index < @steps.size and count <= @piece_length()
   claim @has_advanced(old self, count)
 
   @offset += count
@@ -66,7 +66,7 @@ fn Reader.advance(edit self, count: Size) {
 
 // Moves both readers to the end of the shorter piece, and returns its length.
 fn advance_together<T, K: Key, V>(edit one: Reader<T, K, V>, edit other: Reader<T, K, V>) -> Size {
-  proved require one.index < one.steps.size and other.index < other.steps.size
+  require one.index < one.steps.size and other.index < other.steps.size
   claim result == min((old one).piece_length(), (old other).piece_length())
   claim one.has_advanced(old one, result) and other.has_advanced(old other, result)
   claim one.index + other.index > old one.index + old other.index
@@ -78,7 +78,7 @@ fn advance_together<T, K: Key, V>(edit one: Reader<T, K, V>, edit other: Reader<
 }
 
 fn Reader.piece_length(self) -> Size {
-  proved require @index < @steps.size
+  require @index < @steps.size
 
   @steps[@index].length() - @offset
 }

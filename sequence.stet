@@ -21,6 +21,8 @@ pub fn Sequence.new() -> Sequence<T, K, V> { Sequence { content: Changeset.new()
 
 // A sequence whose elements all have the same attributes.
 pub fn Sequence.of(elements: [T], attributes: Attributes<K, V> = Map()) -> Sequence<T, K, V> {
+  claim never panics
+
   var content = Changeset<T, K, V>.new()
   content.add_insert(elements, attributes)
   Sequence { content }
@@ -34,6 +36,8 @@ pub fn Sequence.apply(self, change: Changeset<T, K, V>) -> Sequence<T, K, V> fai
   claim if succeeds {
     composes(result.content.steps, @content.steps, change.steps, result.size())
   }
+
+  claim never panics
 
   Sequence { content: @content.compose(change) }
 }
@@ -51,6 +55,8 @@ pub fn Sequence.get(self, index: Int) -> Item<T, K, V>? {
       )
     }
   }
+
+  claim never panics
 
   var start = 0
   for at, step in @content.steps {
@@ -70,20 +76,24 @@ pub fn Sequence.get(self, index: Int) -> Item<T, K, V>? {
 
 // Returns a copy of the elements, without their attributes.
 pub fn Sequence.elements(self) -> List<T> {
+  claim never panics
+
   var all = List<T>()
   for step in @content.steps { all.extend(step.as_run().elements) }
   all
 }
 
 // Returns the runs in order. None is empty, and no two neighbors have the same attributes.
-pub fn Sequence.runs(self) -> List<Run<T, K, V>> { @content.steps.map(step => step.as_run()) }
+pub fn Sequence.runs(self) -> List<Run<T, K, V>> {
+  claim never panics
+
+  @content.steps.map(step => step.as_run())
+}
 
 // The change that makes this sequence from an empty one, for saving or sending it.
 pub fn Sequence.as_change(self) -> read Changeset<T, K, V> { @content }
 
 fn Step.as_run(self) -> Run<T, K, V> {
-  proved require self is :insert(_, _)
-
   :insert(elements, attributes) = self else panic("a change to an empty sequence only inserts")
   Run { elements, attributes }
 }

@@ -34,6 +34,7 @@ pub fn Changeset.transform(self, theirs: Changeset<T, K, V>, winner: Side) -> Tr
       and spares(result.ours.steps, theirs.steps, @steps, theirs.size_after)
   }
 
+  claim never panics
   claim terminates
 
   theirs.check_fits(@size_before)
@@ -55,7 +56,7 @@ fn transform_pair<T: Copy + Owned, K: Key + Copy + Owned, V: Equal + Copy + Owne
   winning: Changeset<T, K, V>,
   losing: Changeset<T, K, V>,
 ) -> (Changeset<T, K, V>, Changeset<T, K, V>) fails TooLong {
-  proved require winning.size_before == losing.size_before
+  require winning.size_before == losing.size_before
   claim if fails { winning.size_after + losing.size_after > max_size }
   claim if succeeds {
     result.0.size_before == losing.size_after

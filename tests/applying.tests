@@ -70,3 +70,11 @@ test "elements needn't be comparable, and values can have their own comparison" 
     .retain(1, Map.of_pairs([(tag, :set(Shade { name: "TEAL" }))]))
   expect playlist.apply(change).runs().size == 1
 }
+
+test "values can be floats, even one that doesn't equal itself" {
+  playlist = Sequence<Int, Text, F64>.of([1, 2], Map.of_pairs([("gain", 0.0 / 0.0)]))
+  change = Changeset<Int, Text, F64>().retain(2, Map.of_pairs([("gain", :set(0.5))]))
+  restored = playlist.apply(change).apply(change.invert(playlist))
+  expect restored.elements() == [1, 2]
+  expect restored.runs().all(run => run.attributes["gain"].is_nan())
+}
