@@ -10,3 +10,10 @@
 4. Undoing a change gives back exactly the sequence that I had, attributes included.
 5. A change whose length doesn't fit is refused, and one that fits is accepted.
 6. Composing and transforming stay quick as changes grow: twice the size takes about twice the time.
+
+## Other rules
+- Inserted elements have only the attributes that they're given. They don't inherit their neighbors', or get those that a concurrent change sets on the range around them.
+- An insertion survives inside a range that a concurrent change deletes. A deletion beats a concurrent change to the element's attributes, whoever wins ties.
+- A replacement counts as an insertion at the start of the range that it replaces.
+- An inverse leaves out the settings that changed nothing.
+- Only lengths are checked. A change that was made for another sequence of the same length is accepted.
