@@ -108,6 +108,8 @@ spec fn Reader.has_advanced(self, earlier: Reader<T, K, V>, count: Int) -> Bool 
     and @index == earlier.index + (if count == step.length() - earlier.offset { 1 } else { 0 })
     and @consumed() == earlier.consumed() + (if step is :insert(_, _) { 0 } else { count })
     and @produced() == earlier.produced() + (if step is :delete(_) { 0 } else { count })
+    and @consumed() <= consumed(@steps)
+    and @produced() <= produced(@steps)
 }
 
 spec fn Piece.produced(self) -> Int {
