@@ -154,3 +154,30 @@ spec fn spares<T, K: Key, V>(
     }
   }
 }
+
+// Whether the sequence that these steps make begins with these elements.
+spec fn starts_with_elements<T, K: Key, V>(steps: [Step<T, K, V>], elements: [T]) -> Bool {
+  every key: K {
+    every index in 0..elements.size {
+      source(steps, index, key) is :inserted(element, _) and identical(element, elements[index])
+    }
+  }
+}
+
+// Whether it begins with the elements and attributes of these runs, laid end to end.
+spec fn starts_with_runs<T, K: Key, V>(steps: [Step<T, K, V>], runs: [Run<T, K, V>]) -> Bool {
+  every key: K {
+    every at, run in runs {
+      every offset in 0..run.elements.size {
+        identical(
+          source(steps, total_length(runs[..at]) + offset, key),
+          :inserted(run.elements[offset], run.attributes.get(key)),
+        )
+      }
+    }
+  }
+}
+
+internal spec fn total_length<T, K: Key, V>(runs: [Run<T, K, V>]) -> Int {
+  runs.sum(run => run.elements.size)
+}

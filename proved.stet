@@ -1,6 +1,6 @@
 // The package's laws. Each is a function that makes the real calls, and is proved to return true.
 // This file has no "pub module" line, so the package's users can't import it.
-import ./changeset { Changeset, Sequence, Side, equal_by_sources }
+import ./changeset { Changeset, Sequence, Side, equal_by_sources, total_length }
 
 pub type Page = Sequence<Char, Text, Int>
 pub type Edit = Changeset<Char, Text, Int>
@@ -38,6 +38,39 @@ pub fn concurrent_changes_converge(start: Page, ours: Edit, theirs: Edit, winner
   there = start.apply(theirs).apply(after.ours)
   proof equal_by_sources(here, there)
   here == there
+}
+
+// `elements` lists what `get` finds, and nothing more.
+pub fn elements_agrees_with_get(page: Page, index: Int) -> Bool {
+  claim result
+
+  page.elements().get(index) == page.get(index)?.element
+}
+
+// Laid end to end, the runs have the elements and attributes that `get` finds.
+pub fn runs_agree_with_get(page: Page, at: Size, offset: Size, index: Int) -> ProofOnly<Bool> {
+  claim result
+
+  runs = page.runs()
+  found = page.get(index)
+  proof_only(
+    if at < runs.size
+        and offset < runs[at].elements.size
+        and index == total_length(runs[..at]) + offset {
+      found is some(item)
+        and item.element == runs[at].elements[offset]
+        and item.attributes == runs[at].attributes
+    }
+  )
+}
+
+// A new sequence has the elements and attributes that it was given.
+pub fn a_sequence_reads_back(elements: [Char], attributes: Map<Text, Int>, index: Size) -> Bool {
+  require index < elements.size
+  claim result
+
+  page = Page.of(elements, attributes)
+  page.elements() == elements and page.get(index) is some(item) and item.attributes == attributes
 }
 
 // The laws don't make these calls, so this has their claims proved for the same types.

@@ -21,6 +21,16 @@ pub fn Sequence.new() -> Sequence<T, K, V> { Sequence { content: Changeset.new()
 
 // A sequence whose elements all have the same attributes.
 pub fn Sequence.of(elements: [T], attributes: Attributes<K, V> = Map()) -> Sequence<T, K, V> {
+  claim result.size() == elements.size
+  claim every key: K {
+    every index in 0..elements.size {
+      identical(
+        source(result.content.steps, index, key),
+        :inserted(elements[index], attributes.get(key)),
+      )
+    }
+  }
+
   claim never panics
 
   var content = Changeset<T, K, V>.new()
@@ -76,18 +86,31 @@ pub fn Sequence.get(self, index: Int) -> Item<T, K, V>? {
 
 // Returns a copy of the elements, without their attributes.
 pub fn Sequence.elements(self) -> List<T> {
+  claim result.size == @size() and starts_with_elements(@content.steps, result)
   claim never panics
 
   var all = List<T>()
-  for step in @content.steps { all.extend(step.as_run().elements) }
+  for at, step in @content.steps {
+    invariant all.size == produced(@content.steps[..at])
+    invariant starts_with_elements(@content.steps, all)
+
+    proof sources_of_step(@content.steps, at)
+    all.extend(step.as_run().elements)
+  }
+
   all
 }
 
 // Returns the runs in order. None is empty, and no two neighbors have the same attributes.
 pub fn Sequence.runs(self) -> List<Run<T, K, V>> {
+  claim total_length(result) == @size() and starts_with_runs(@content.steps, result)
+  claim every run in result { run.elements.size > 0 }
+  claim every at in 1..result.size { result[at - 1].attributes != result[at].attributes }
   claim never panics
 
-  @content.steps.map(step => step.as_run())
+  runs = @content.steps.map(step => step.as_run())
+  proof runs_follow_steps(@content.steps, runs)
+  runs
 }
 
 // The change that makes this sequence from an empty one, for saving or sending it.

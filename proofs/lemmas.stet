@@ -21,6 +21,24 @@ proof fn sources_of_step<T, K: Key, V>(steps: [Step<T, K, V>], at: Int) {
   if at < steps.size - 1 { sources_of_step(steps[..steps.size - 1], at) }
 }
 
+// Runs that copy some insertions, one for one, hold what those insertions make.
+proof fn runs_follow_steps<T, K: Key, V>(steps: [Step<T, K, V>], runs: [Run<T, K, V>]) {
+  require runs.size == steps.size
+  require every at, run in runs {
+    steps[at] is :insert(elements, attributes)
+      and identical(run.elements, elements)
+      and identical(run.attributes, attributes)
+  }
+
+  claim total_length(runs) == produced(steps) and starts_with_runs(steps, runs)
+
+  prove every at in 0..=runs.size { total_length(runs[..at]) == produced(steps[..at]) }
+
+  if steps.size > 0 {
+    runs_follow_steps(steps[..steps.size - 1], runs[..runs.size - 1])
+  }
+}
+
 // The steps of a Sequence.
 spec fn are_runs<T, K: Key, V: Equal>(steps: [Step<T, K, V>]) -> Bool {
   (every step in steps { step is :insert(elements, _) and elements.size > 0 })
