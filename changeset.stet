@@ -73,12 +73,16 @@ pub fn Changeset.of(steps: [Step<T, K, V>]) -> Changeset<T, K, V> fails TooLong 
     result.size_before == consumed(steps) and result.size_after == produced(steps)
   }
 
+  claim if succeeds { same_sources(result.steps, steps) }
+  claim if succeeds and is_normal(steps) { identical(result.steps, steps) }
   claim never panics
 
   var change = Changeset<T, K, V>.new()
   for index, step in steps {
     invariant change.size_before == consumed(steps[..index])
       and change.size_after == produced(steps[..index])
+    invariant same_sources(change.steps, steps[..index])
+    invariant if is_normal(steps) { identical(change.steps, steps[..index]) }
 
     change = match step {
       :retain(count, patch) => change.retain(count, patch)
@@ -93,6 +97,8 @@ pub fn Changeset.of(steps: [Step<T, K, V>]) -> Changeset<T, K, V> fails TooLong 
 // Keeps the next `count` elements, and sets or clears the attributes that the patch names.
 pub fn Changeset.retain(take self, count: Size, patch: Patch<K, V> = Map()) -> Changeset<T, K, V>
     fails TooLong {
+  claim fails == (max(old @size_before, old @size_after) + count > max_size)
+  claim if succeeds { extends(result.steps, old @steps, :retain(count, patch)) }
   claim never panics
 
   check_size(@size_before + count)
@@ -107,6 +113,11 @@ pub fn Changeset.insert(
   elements: [T],
   attributes: Attributes<K, V> = Map(),
 ) -> Changeset<T, K, V> fails TooLong {
+  claim fails == (old @size_after + elements.size > max_size)
+  claim if succeeds {
+    extends(result.steps, old @steps, :insert(elements, attributes))
+  }
+
   claim never panics
 
   check_size(@size_after + elements.size)
@@ -116,6 +127,8 @@ pub fn Changeset.insert(
 
 // Deletes the next `count` elements.
 pub fn Changeset.delete(take self, count: Size) -> Changeset<T, K, V> fails TooLong {
+  claim fails == (old @size_before + count > max_size)
+  claim if succeeds { extends(result.steps, old @steps, :delete(count)) }
   claim never panics
 
   check_size(@size_before + count)
@@ -153,6 +166,8 @@ fn Changeset.add_retain(edit self, count: Size, patch: Patch<K, V>) {
     }
   }
 
+  claim appends_if_normal(@steps, old @steps, :retain(count, patch))
+
   if count == 0 { return }
   @size_before += count
   @size_after += count
@@ -180,6 +195,8 @@ fn Changeset.add_insert(edit self, elements: [T], attributes: Attributes<K, V>) 
     }
   }
 
+  claim appends_if_normal(@steps, old @steps, :insert(elements, attributes))
+
   if elements.is_empty() { return }
   @size_after += elements.size
 
@@ -202,6 +219,8 @@ fn Changeset.add_delete(edit self, count: Size) {
       identical(source(@steps, index, key), source(old @steps, index, key))
     }
   }
+
+  claim appends_if_normal(@steps, old @steps, :delete(count))
 
   if count == 0 { return }
   @size_before += count

@@ -88,6 +88,42 @@ spec fn may_follow<T, K: Key, V: Equal>(earlier: Step<T, K, V>, later: Step<T, K
   }
 }
 
+spec fn is_normal<T, K: Key, V: Equal>(steps: [Step<T, K, V>]) -> Bool {
+  (every step in steps { step.length() > 0 })
+    and every index in 1..steps.size { may_follow(steps[index - 1], steps[index]) }
+}
+
+// Whether two lists of steps make the same elements with the same attributes.
+spec fn same_sources<T, K: Key, V>(one: [Step<T, K, V>], other: [Step<T, K, V>]) -> Bool {
+  produced(one) == produced(other) and every key: K {
+    every index in 0..produced(one) {
+      identical(source(one, index, key), source(other, index, key))
+    }
+  }
+}
+
+// Whether `longer` does just what `steps` would with one more step at their end.
+spec fn extends<T, K: Key, V>(
+  longer: [Step<T, K, V>],
+  steps: [Step<T, K, V>],
+  step: Step<T, K, V>,
+) -> Bool {
+  consumed(longer) == consumed(steps + [step]) and same_sources(longer, steps + [step])
+}
+
+// Whether the step was added as it is, if the normal form allows that.
+spec fn appends_if_normal<T, K: Key, V: Equal>(
+  longer: [Step<T, K, V>],
+  steps: [Step<T, K, V>],
+  step: Step<T, K, V>,
+) -> Bool {
+  if step.length() > 0 and (steps.size == 0 or may_follow(steps[steps.size - 1], step)) {
+    identical(longer, steps + [step])
+  } else {
+    true
+  }
+}
+
 // Whether applying `inverse` after `change` gives back the first `size` elements of `original`.
 spec fn restores<T, K: Key, V>(
   inverse: [Step<T, K, V>],

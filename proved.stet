@@ -40,6 +40,22 @@ pub fn concurrent_changes_converge(start: Page, ours: Edit, theirs: Edit, winner
   here == there
 }
 
+// A change that's sent as its steps arrives exactly as it left.
+pub fn a_change_is_rebuilt_from_its_steps(change: Edit) -> Bool {
+  claim succeeds and result
+
+  Edit.of(change.steps) == change
+}
+
+// So does a sequence.
+pub fn a_sequence_is_rebuilt_from_its_steps(page: Page) -> Bool {
+  claim succeeds and result
+
+  rebuilt = Page().apply(Edit.of(page.as_change().steps))
+  proof equal_by_sources(rebuilt, page)
+  rebuilt == page
+}
+
 // `elements` lists what `get` finds, and nothing more.
 pub fn elements_agrees_with_get(page: Page, index: Int) -> Bool {
   claim result

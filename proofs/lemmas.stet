@@ -45,14 +45,6 @@ spec fn are_runs<T, K: Key, V: Equal>(steps: [Step<T, K, V>]) -> Bool {
     and every index in 1..steps.size { may_follow(steps[index - 1], steps[index]) }
 }
 
-spec fn same_sources<T, K: Key, V>(one: [Step<T, K, V>], other: [Step<T, K, V>]) -> Bool {
-  produced(one) == produced(other) and every key: K {
-    every index in 0..produced(one) {
-      identical(source(one, index, key), source(other, index, key))
-    }
-  }
-}
-
 // There's only one way to store a sequence, so `==` compares its elements and attributes. Going by
 // keys says nothing of the elements unless there's a key, which is what `some_key` shows.
 proof fn runs_are_unique<T: Equal, K: Key, V: Equal>(
