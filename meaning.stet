@@ -217,3 +217,14 @@ spec fn starts_with_runs<T, K: Key, V>(steps: [Step<T, K, V>], runs: [Run<T, K, 
 internal spec fn total_length<T, K: Key, V>(runs: [Run<T, K, V>]) -> Int {
   runs.sum(run => run.elements.size)
 }
+
+// Whether the retained elements that were before `position` are the ones before `new_position`.
+spec fn divides<T, K: Key, V>(steps: [Step<T, K, V>], position: Int, new_position: Int) -> Bool {
+  every key: K {
+    every index in 0..produced(steps) {
+      if source(steps, index, key) is :retained(origin, _) {
+        (origin < position) == (index < new_position)
+      }
+    }
+  }
+}

@@ -17,6 +17,17 @@ BadPosition is Shown {
 pub fn Changeset.map_position(self, position: Int, anchor: Anchor) -> Size fails BadPosition {
   claim fails == not 0 <= position <= @size_before
   claim if succeeds { result <= @size_after }
+
+  // No retained element ends up on the other side of the cursor.
+  claim if succeeds { divides(@steps, position, result) }
+
+  // Nothing that's inserted comes between the cursor and its anchor. That leaves only one answer.
+  claim if succeeds {
+    every key: K {
+      source(@steps, if anchor == :left { result - 1 } else { result }, key) is not :inserted(_, _)
+    }
+  }
+
   claim never panics
 
   if not 0 <= position <= @size_before { fail BadPosition { position, size: @size_before } }
@@ -26,7 +37,21 @@ pub fn Changeset.map_position(self, position: Int, anchor: Anchor) -> Size fails
   for index, step in @steps {
     invariant before == consumed(@steps[..index]) and after == produced(@steps[..index])
     invariant after_retained <= after
+    invariant every key: K {
+      source(@steps, after_retained - 1, key) is not :inserted(_, _)
+    }
 
+    invariant every key: K {
+      every made in 0..after {
+        if source(@steps, made, key) is :retained(origin, _) {
+          origin < position and made < after_retained
+        }
+      }
+    }
+
+    proof sources_of_step(@steps, index)
+    proof later_origins(@steps, index)
+    proof later_origins(@steps, index + 1)
     match step {
       :retain(count, _) => {
         if anchor == :left and position <= before { break }

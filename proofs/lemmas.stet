@@ -21,6 +21,18 @@ proof fn sources_of_step<T, K: Key, V>(steps: [Step<T, K, V>], at: Int) {
   if at < steps.size - 1 { sources_of_step(steps[..steps.size - 1], at) }
 }
 
+// The steps from `at` on can only retain elements that the earlier steps haven't passed.
+proof fn later_origins<T, K: Key, V>(steps: [Step<T, K, V>], at: Int) {
+  require 0 <= at <= steps.size
+  claim every key: K {
+    every index in produced(steps[..at])..produced(steps) {
+      if source(steps, index, key) is :retained(origin, _) { origin >= consumed(steps[..at]) }
+    }
+  }
+
+  if at < steps.size { later_origins(steps[..steps.size - 1], at) }
+}
+
 // Runs that copy some insertions, one for one, hold what those insertions make.
 proof fn runs_follow_steps<T, K: Key, V>(steps: [Step<T, K, V>], runs: [Run<T, K, V>]) {
   require runs.size == steps.size
