@@ -191,6 +191,33 @@ spec fn spares<T, K: Key, V>(
   }
 }
 
+// Whether each element of a merge is one that a side inserted, with just the attributes that it was
+// given, or else an old one that both retain, with the loser's settings and then the winner's.
+spec fn merges_attributes<T, K: Key, V>(
+  winning: [Step<T, K, V>],
+  after_winning: [Step<T, K, V>],
+  losing: [Step<T, K, V>],
+  after_losing: [Step<T, K, V>],
+) -> Bool {
+  every key: K {
+    every index in 0..produced(after_winning) {
+      match (source(after_winning, index, key), source(after_losing, index, key)) {
+        (:retained(in_winning, none), :inserted(_, _)) =>
+          source(winning, in_winning, key) is :inserted(_, _)
+        (:inserted(_, _), :retained(in_losing, none)) =>
+          source(losing, in_losing, key) is :inserted(_, _)
+        (:retained(in_winning, _), :retained(in_losing, _)) => source(winning, in_winning, key)
+            is :retained(_, winning_setting)
+          and identical(
+            source(after_winning, index, key).through(winning, key),
+            source(losing, in_losing, key).then(winning_setting),
+          )
+        else => false
+      }
+    }
+  }
+}
+
 // Whether the sequence that these steps make begins with these elements.
 spec fn starts_with_elements<T, K: Key, V>(steps: [Step<T, K, V>], elements: [T]) -> Bool {
   every key: K {

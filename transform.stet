@@ -34,6 +34,14 @@ pub fn Changeset.transform(self, theirs: Changeset<T, K, V>, winner: Side) -> Tr
       and spares(result.ours.steps, theirs.steps, @steps, theirs.size_after)
   }
 
+  // Both sides' attributes reach the result, and the winner's stand where they conflict.
+  claim if succeeds {
+    match winner {
+      :ours => merges_attributes(@steps, result.theirs.steps, theirs.steps, result.ours.steps)
+      :theirs => merges_attributes(theirs.steps, result.ours.steps, @steps, result.theirs.steps)
+    }
+  }
+
   claim never panics
   claim terminates
 
@@ -73,6 +81,10 @@ fn transform_pair<T: Copy + Owned, K: Key + Copy + Owned, V: Equal + Copy + Owne
       and spares(result.0.steps, losing.steps, winning.steps, losing.size_after)
   }
 
+  claim if succeeds {
+    merges_attributes(winning.steps, result.1.steps, losing.steps, result.0.steps)
+  }
+
   // Both readers stay at the same place in the sequence that the changes were made to.
   var winner = Reader { steps: winning.steps }, loser = Reader { steps: losing.steps }
   var new_winning = Changeset<T, K, V>.new(), new_losing = Changeset<T, K, V>.new()
@@ -89,6 +101,7 @@ fn transform_pair<T: Copy + Owned, K: Key + Copy + Owned, V: Equal + Copy + Owne
     )
     invariant spares(new_losing.steps, winning.steps, losing.steps, new_losing.size_before)
     invariant spares(new_winning.steps, losing.steps, winning.steps, new_winning.size_before)
+    invariant merges_attributes(winning.steps, new_losing.steps, losing.steps, new_winning.steps)
     decreases winner.steps.size - winner.index + loser.steps.size - loser.index
 
     match (winner.peek(), loser.peek()) {
