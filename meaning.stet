@@ -218,6 +218,58 @@ spec fn merges_attributes<T, K: Key, V>(
   }
 }
 
+// How many old elements these steps have passed when they make the element at `index`.
+spec fn place<T, K: Key, V>(steps: [Step<T, K, V>], index: Int) -> Int {
+  if steps.size == 0 { return 0 }
+  earlier = steps[..steps.size - 1]
+  offset = index - produced(earlier)
+  if offset < 0 { return place(earlier, index) }
+  consumed(earlier) + if steps[steps.size - 1] is :retain(_, _) { offset } else { 0 }
+}
+
+// Where an element belongs in a merge, given its sources in the two transformed changes. Each place
+// in the old sequence has the winner's insertions, then the loser's, and then its old element.
+spec fn rank<T, K: Key, V>(
+  winning: [Step<T, K, V>],
+  after_winning: Source<T, V>,
+  losing: [Step<T, K, V>],
+  after_losing: Source<T, V>,
+) -> Int {
+  match (after_winning, after_losing) {
+    (:retained(in_winning, _), :inserted(_, _)) => 3 * place(winning, in_winning)
+    (:inserted(_, _), :retained(in_losing, _)) => 3 * place(losing, in_losing) + 1
+    (:retained(in_winning, _), :retained(_, _)) => 3 * place(winning, in_winning) + 2
+    else => -1  // `merges_attributes` rules these out.
+  }
+}
+
+// Whether the elements of a merge are in order of rank.
+spec fn merges_in_order<T, K: Key, V>(
+  winning: [Step<T, K, V>],
+  after_winning: [Step<T, K, V>],
+  losing: [Step<T, K, V>],
+  after_losing: [Step<T, K, V>],
+) -> Bool {
+  every key: K {
+    every later in 0..produced(after_winning) {
+      every earlier in 0..later {
+        rank(
+          winning,
+          source(after_winning, earlier, key),
+          losing,
+          source(after_losing, earlier, key),
+        )
+          <= rank(
+            winning,
+            source(after_winning, later, key),
+            losing,
+            source(after_losing, later, key),
+          )
+      }
+    }
+  }
+}
+
 // Whether the sequence that these steps make begins with these elements.
 spec fn starts_with_elements<T, K: Key, V>(steps: [Step<T, K, V>], elements: [T]) -> Bool {
   every key: K {

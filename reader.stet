@@ -46,6 +46,11 @@ fn Reader.peek(self) -> Piece<T, K, V> {
     }
   }
 
+  claim every index in @produced()..@produced() + result.produced() {
+    place(@steps, index)
+      == @consumed() + if result is :retain(_, _) { index - @produced() } else { 0 }
+  }
+
   step = @steps.get(@index) else return :end
   proof sources_of_step(@steps, @index)
   match step {

@@ -42,6 +42,14 @@ pub fn Changeset.transform(self, theirs: Changeset<T, K, V>, winner: Side) -> Tr
     }
   }
 
+  // Every insertion stays at its place, and the winner's come first where both insert at one.
+  claim if succeeds {
+    match winner {
+      :ours => merges_in_order(@steps, result.theirs.steps, theirs.steps, result.ours.steps)
+      :theirs => merges_in_order(theirs.steps, result.ours.steps, @steps, result.theirs.steps)
+    }
+  }
+
   claim never panics
   claim terminates
 
@@ -85,6 +93,10 @@ fn transform_pair<T: Copy + Owned, K: Key + Copy + Owned, V: Equal + Copy + Owne
     merges_attributes(winning.steps, result.1.steps, losing.steps, result.0.steps)
   }
 
+  claim if succeeds {
+    merges_in_order(winning.steps, result.1.steps, losing.steps, result.0.steps)
+  }
+
   // Both readers stay at the same place in the sequence that the changes were made to.
   var winner = Reader { steps: winning.steps }, loser = Reader { steps: losing.steps }
   var new_winning = Changeset<T, K, V>.new(), new_losing = Changeset<T, K, V>.new()
@@ -102,6 +114,22 @@ fn transform_pair<T: Copy + Owned, K: Key + Copy + Owned, V: Equal + Copy + Owne
     invariant spares(new_losing.steps, winning.steps, losing.steps, new_losing.size_before)
     invariant spares(new_winning.steps, losing.steps, winning.steps, new_winning.size_before)
     invariant merges_attributes(winning.steps, new_losing.steps, losing.steps, new_winning.steps)
+    invariant merges_in_order(winning.steps, new_losing.steps, losing.steps, new_winning.steps)
+
+    // Nothing that's merged so far ranks above what can come next.
+    invariant every key: K {
+      every index in 0..new_winning.size_after {
+        rank(
+          winning.steps,
+          source(new_losing.steps, index, key),
+          losing.steps,
+          source(new_winning.steps, index, key),
+        )
+          <= 3 * winner.consumed()
+            + if winner.steps.get(winner.index) is :insert(_, _) { 0 } else { 1 }
+      }
+    }
+
     decreases winner.steps.size - winner.index + loser.steps.size - loser.index
 
     match (winner.peek(), loser.peek()) {

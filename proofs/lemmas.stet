@@ -18,6 +18,12 @@ proof fn sources_of_step<T, K: Key, V>(steps: [Step<T, K, V>], at: Int) {
     }
   }
 
+  claim every index in produced(steps[..at])..produced(steps[..at + 1]) {
+    place(steps, index)
+      == consumed(steps[..at])
+        + if steps[at] is :retain(_, _) { index - produced(steps[..at]) } else { 0 }
+  }
+
   if at < steps.size - 1 { sources_of_step(steps[..steps.size - 1], at) }
 }
 
