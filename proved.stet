@@ -40,6 +40,18 @@ pub fn concurrent_changes_converge(start: Page, ours: Edit, theirs: Edit, winner
   here == there
 }
 
+// They also converge if each person makes the call for themselves, and they name the same winner.
+pub fn separate_calls_converge(start: Page, ann: Edit, bob: Edit) -> Bool {
+  require ann.size_before == start.size(), bob.size_before == start.size()
+  require ann.size_after + bob.size_after <= 1 << 56
+  claim succeeds and result
+
+  for_ann = start.apply(ann).apply(ann.transform(bob, :ours).theirs)
+  for_bob = start.apply(bob).apply(bob.transform(ann, :theirs).theirs)
+  proof equal_by_sources(for_ann, for_bob)
+  for_ann == for_bob
+}
+
 // A change that's sent as its steps arrives exactly as it left.
 pub fn a_change_is_rebuilt_from_its_steps(change: Edit) -> Bool {
   claim succeeds and result
