@@ -270,6 +270,44 @@ spec fn merges_in_order<T, K: Key, V>(
   }
 }
 
+// Whether elements that `first` inserts side by side are still side by side after `second`.
+spec fn keeps_together<T, K: Key, V>(second: [Step<T, K, V>], first: [Step<T, K, V>]) -> Bool {
+  every key: K {
+    every left in 0..produced(second) {
+      every right in 0..produced(second) { not splits(second, first, left, right, key) }
+    }
+  }
+}
+
+// Whether `second` puts two such elements at `left` and `right`, which aren't side by side.
+spec fn splits<T, K: Key, V>(
+  second: [Step<T, K, V>],
+  first: [Step<T, K, V>],
+  left: Int,
+  right: Int,
+  key: K,
+) -> Bool {
+  source(second, left, key) is :retained(origin, _)
+    and source(second, right, key) is :retained(next, _)
+    and source(first, origin, key) is :inserted(_, _)
+    and source(first, next, key) is :inserted(_, _)
+    and next == origin + 1
+    and right != left + 1
+}
+
+// Whether `second` changes neither an attribute that `first` sets or clears, nor any attribute of
+// an element that `first` inserts.
+spec fn overrides_nothing<T, K: Key, V>(second: [Step<T, K, V>], first: [Step<T, K, V>]) -> Bool {
+  every key: K {
+    every index in 0..produced(second) {
+      if source(second, index, key) is :retained(origin, setting)
+          and source(first, origin, key) is not :retained(_, none) {
+        identical(source(first, origin, key).then(setting), source(first, origin, key))
+      }
+    }
+  }
+}
+
 // Whether the sequence that these steps make begins with these elements.
 spec fn starts_with_elements<T, K: Key, V>(steps: [Step<T, K, V>], elements: [T]) -> Bool {
   every key: K {

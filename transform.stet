@@ -50,6 +50,18 @@ pub fn Changeset.transform(self, theirs: Changeset<T, K, V>, winner: Side) -> Tr
     }
   }
 
+  // Whatever those two rules say, nobody's typing is split up, and the winner's work isn't altered.
+  claim if succeeds {
+    keeps_together(result.theirs.steps, @steps) and keeps_together(result.ours.steps, theirs.steps)
+  }
+
+  claim if succeeds {
+    match winner {
+      :ours => overrides_nothing(result.theirs.steps, @steps)
+      :theirs => overrides_nothing(result.ours.steps, theirs.steps)
+    }
+  }
+
   claim never panics
   claim terminates
 
@@ -58,10 +70,12 @@ pub fn Changeset.transform(self, theirs: Changeset<T, K, V>, winner: Side) -> Tr
   match winner {
     :ours => {
       (winning, losing) = transform_pair(self, theirs)
+      proof order_keeps_together(@steps, losing.steps, theirs.steps, winning.steps)
       Transformed { ours: winning, theirs: losing }
     }
     :theirs => {
       (winning, losing) = transform_pair(theirs, self)
+      proof order_keeps_together(theirs.steps, losing.steps, @steps, winning.steps)
       Transformed { ours: losing, theirs: winning }
     }
   }

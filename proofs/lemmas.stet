@@ -39,6 +39,82 @@ proof fn later_origins<T, K: Key, V>(steps: [Step<T, K, V>], at: Int) {
   if at < steps.size { later_origins(steps[..steps.size - 1], at) }
 }
 
+// No change reorders the elements that it retains.
+proof fn origins_rise<T, K: Key, V>(steps: [Step<T, K, V>], left: Int, right: Int, key: K) {
+  claim if source(steps, left, key) is :retained(first, _)
+      and source(steps, right, key) is :retained(second, _) {
+    (left < right) == (first < second)
+  }
+
+  if steps.size > 0 { origins_rise(steps[..steps.size - 1], left, right, key) }
+}
+
+// The normal form has no deletion between two insertions, so neighbors are inserted at one place.
+proof fn neighbors_share_a_place<T, K: Key, V: Equal>(steps: [Step<T, K, V>], index: Int, key: K) {
+  require is_normal(steps)
+  claim if source(steps, index, key) is :inserted(_, _)
+      and source(steps, index + 1, key) is :inserted(_, _) {
+    place(steps, index) == place(steps, index + 1)
+  }
+
+  if steps.size > 1 {
+    prove may_follow(steps[steps.size - 2], steps[steps.size - 1])
+    sources_of_step(steps, steps.size - 2)
+    neighbors_share_a_place(steps[..steps.size - 1], index, key)
+  }
+}
+
+// Only an insertion can come between them.
+proof fn what_a_split_needs<T, K: Key, V: Equal>(
+  second: [Step<T, K, V>],
+  first: [Step<T, K, V>],
+  left: Int,
+  right: Int,
+  key: K,
+) {
+  require is_normal(first)
+  claim if splits(second, first, left, right, key)
+      and source(second, left, key) is :retained(origin, _) {
+    place(first, origin) == place(first, origin + 1)
+      and left + 1 < right
+      and source(second, left + 1, key) is :inserted(_, _)
+  }
+
+  if source(second, left, key) is :retained(origin, _) {
+    neighbors_share_a_place(first, origin, key)
+  }
+
+  origins_rise(second, left, right, key)
+  origins_rise(second, left, left + 1, key)
+  origins_rise(second, left + 1, right, key)
+}
+
+// Such neighbors have the same rank in a merge, so whatever lay between them would have it too, and
+// would be from the same side.
+proof fn order_keeps_together<T, K: Key, V: Equal>(
+  winning: [Step<T, K, V>],
+  after_winning: [Step<T, K, V>],
+  losing: [Step<T, K, V>],
+  after_losing: [Step<T, K, V>],
+) {
+  require is_normal(winning), is_normal(losing), produced(after_winning) == produced(after_losing)
+  require merges_attributes(winning, after_winning, losing, after_losing)
+  require merges_in_order(winning, after_winning, losing, after_losing)
+  claim keeps_together(after_winning, winning) and keeps_together(after_losing, losing)
+
+  prove every key: K {
+    every left in 0..produced(after_winning) {
+      every right in 0..produced(after_winning) {
+        not splits(after_winning, winning, left, right, key)
+          and not splits(after_losing, losing, left, right, key)
+      }
+    }
+  } by {
+    what_a_split_needs(after_winning, winning, left, right, key)
+    what_a_split_needs(after_losing, losing, left, right, key)
+  }
+}
+
 // Runs that copy some insertions, one for one, hold what those insertions make.
 proof fn runs_follow_steps<T, K: Key, V>(steps: [Step<T, K, V>], runs: [Run<T, K, V>]) {
   require runs.size == steps.size
