@@ -227,19 +227,21 @@ spec fn place<T, K: Key, V>(steps: [Step<T, K, V>], index: Int) -> Int {
   consumed(earlier) + if steps[steps.size - 1] is :retain(_, _) { offset } else { 0 }
 }
 
-// Where an element belongs in a merge, given its sources in the two transformed changes. Each place
-// in the old sequence has the winner's insertions, then the loser's, and then its old element.
+// Where the element at `index` of a merge belongs. Each place in the old sequence has the winner's
+// insertions, then the loser's, and then its old element.
 spec fn rank<T, K: Key, V>(
   winning: [Step<T, K, V>],
-  after_winning: Source<T, V>,
+  after_winning: [Step<T, K, V>],
   losing: [Step<T, K, V>],
-  after_losing: Source<T, V>,
+  after_losing: [Step<T, K, V>],
+  index: Int,
+  key: K,
 ) -> Int {
-  match (after_winning, after_losing) {
+  match (source(after_winning, index, key), source(after_losing, index, key)) {
     (:retained(in_winning, _), :inserted(_, _)) => 3 * place(winning, in_winning)
     (:inserted(_, _), :retained(in_losing, _)) => 3 * place(losing, in_losing) + 1
     (:retained(in_winning, _), :retained(_, _)) => 3 * place(winning, in_winning) + 2
-    else => -1  // `merges_attributes` rules these out.
+    else => -1  // The merge has no element there.
   }
 }
 
@@ -251,21 +253,9 @@ spec fn merges_in_order<T, K: Key, V>(
   after_losing: [Step<T, K, V>],
 ) -> Bool {
   every key: K {
-    every later in 0..produced(after_winning) {
-      every earlier in 0..later {
-        rank(
-          winning,
-          source(after_winning, earlier, key),
-          losing,
-          source(after_losing, earlier, key),
-        )
-          <= rank(
-            winning,
-            source(after_winning, later, key),
-            losing,
-            source(after_losing, later, key),
-          )
-      }
+    every index in 1..produced(after_winning) {
+      rank(winning, after_winning, losing, after_losing, index - 1, key)
+        <= rank(winning, after_winning, losing, after_losing, index, key)
     }
   }
 }

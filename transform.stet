@@ -133,12 +133,7 @@ fn transform_pair<T: Copy + Owned, K: Key + Copy + Owned, V: Equal + Copy + Owne
     // Nothing that's merged so far ranks above what can come next.
     invariant every key: K {
       every index in 0..new_winning.size_after {
-        rank(
-          winning.steps,
-          source(new_losing.steps, index, key),
-          losing.steps,
-          source(new_winning.steps, index, key),
-        )
+        rank(winning.steps, new_losing.steps, losing.steps, new_winning.steps, index, key)
           <= 3 * winner.consumed()
             + if winner.steps.get(winner.index) is :insert(_, _) { 0 } else { 1 }
       }
@@ -146,6 +141,8 @@ fn transform_pair<T: Copy + Owned, K: Key + Copy + Owned, V: Equal + Copy + Owne
 
     decreases winner.steps.size - winner.index + loser.steps.size - loser.index
 
+    spec earlier_winning = new_winning.steps
+    spec earlier_losing = new_losing.steps
     match (winner.peek(), loser.peek()) {
       // This arm has to be first, for the winner's insertions to come before the loser's.
       (:insert(elements, attributes), _) => {
@@ -170,6 +167,14 @@ fn transform_pair<T: Copy + Owned, K: Key + Copy + Owned, V: Equal + Copy + Owne
       (:delete(_), :delete(_)) => _ = advance_together(edit winner, edit loser)
       (:end, :end) => return (new_winning, new_losing)
       (:end, _) | (_, :end) => panic("changes to the same sequence end together")
+    }
+
+    // What was already merged keeps its rank. Saying so makes the proof of the order quicker.
+    prove every key: K {
+      every index in 0..produced(earlier_losing) {
+        rank(winning.steps, new_losing.steps, losing.steps, new_winning.steps, index, key)
+          == rank(winning.steps, earlier_losing, losing.steps, earlier_winning, index, key)
+      }
     }
   }
 }

@@ -112,6 +112,29 @@ proof fn order_keeps_together<T, K: Key, V: Equal>(
   } by {
     what_a_split_needs(after_winning, winning, left, right, key)
     what_a_split_needs(after_losing, losing, left, right, key)
+    if left < right {
+      ranks_rise(winning, after_winning, losing, after_losing, left + 1, right, key)
+    }
+  }
+}
+
+proof fn ranks_rise<T, K: Key, V>(
+  winning: [Step<T, K, V>],
+  after_winning: [Step<T, K, V>],
+  losing: [Step<T, K, V>],
+  after_losing: [Step<T, K, V>],
+  left: Int,
+  right: Int,
+  key: K,
+) {
+  require merges_in_order(winning, after_winning, losing, after_losing)
+  require 0 <= left <= right < produced(after_winning)
+  claim rank(winning, after_winning, losing, after_losing, left, key)
+    <= rank(winning, after_winning, losing, after_losing, right, key)
+  decreases right
+
+  if left < right {
+    ranks_rise(winning, after_winning, losing, after_losing, left, right - 1, key)
   }
 }
 
