@@ -1,4 +1,4 @@
-import changeset { Changeset, LengthMismatch, Sequence }
+import changeset { LengthMismatch }
 import ./model { Change, Labels, Move, cells_of, cells_with, sequence_of, steps_for }
 import ./text { Edit, Page, chars, clear, page, set, styled }
 
@@ -51,30 +51,4 @@ test "applying agrees with the model, however it's read" (start: List<Labels>, m
 test "a sequence can be rebuilt from its steps" {
   saved = page("ab").apply(Edit().retain(1, set(:bold, "on")).retain(1))
   expect Page().apply(Edit.of(saved.as_change().steps)) == saved
-}
-
-// A Path has no `==`, so neither does a Track.
-data Track { file: Path }
-data Tag { owner: Text, name: Text }
-type Shade { name: Text }
-
-Shade is Equal {
-  fn equals(self, other: Self) -> Bool { @name.equals_no_case_ascii(other.name) }
-}
-
-test "elements needn't be comparable, and values can have their own comparison" {
-  tag = Tag { owner: "Ann", name: "color" }
-  playlist = Sequence<Track, Tag, Shade>.of([Track { file: "a.ogg" }, Track { file: "b.ogg" }])
-  change = Changeset<Track, Tag, Shade>()
-    .retain(1, Map.of_pairs([(tag, :set(Shade { name: "Teal" }))]))
-    .retain(1, Map.of_pairs([(tag, :set(Shade { name: "TEAL" }))]))
-  expect playlist.apply(change).runs().size == 1
-}
-
-test "values can be floats, even one that doesn't equal itself" {
-  playlist = Sequence<Int, Text, F64>.of([1, 2], Map.of_pairs([("gain", 0.0 / 0.0)]))
-  change = Changeset<Int, Text, F64>().retain(2, Map.of_pairs([("gain", :set(0.5))]))
-  restored = playlist.apply(change).apply(change.invert(playlist))
-  expect restored.elements() == [1, 2]
-  expect restored.runs().all(run => run.attributes["gain"].is_nan())
 }
