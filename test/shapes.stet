@@ -1,0 +1,40 @@
+// Large changes for the scripts beside this file, in the shapes that would be slow if a step were
+// copied whenever it's split or joined. Each leaves a sequence's size as it was, so any two of one
+// size can be both composed and transformed.
+import changeset { Changeset, Patch }
+
+pub type Edit = Changeset<Int, Int, Int>
+
+pub type Shape =
+  | uniform            // One setting for all the elements.
+  | striped            // A different setting for each.
+  | scattered          // Every other element is replaced.
+  | replacing          // All of them are replaced, by one insertion.
+  | replacing_by_runs  // The same, by insertions that each have different attributes.
+  | wide               // One step that sets as many attributes as there are elements.
+  | overlapping        // One that clears as many, of which half are those.
+
+pub fn Shape.change(self, size: Size) -> Edit {
+  match self {
+    :uniform => Edit().retain(size, setting(0, -1))
+    :striped => repeated(size, (change, index) => change.retain(1, setting(0, index)))
+    :scattered => repeated(size / 2, (change, index) => change.retain(1).insert([index]).delete(1))
+    :replacing => repeated(size, (change, index) => change.delete(1).insert([index]))
+    :replacing_by_runs => repeated(
+      size,
+      (change, index) => change.delete(1).insert([index], Map.of_pairs([(0, index)])),
+    )
+    :wide => Edit().retain(size, Map.of(numbers(size), key => (key, :set(1))))
+    :overlapping => Edit().retain(size, Map.of(numbers(size), key => (2 * key, :clear)))
+  }
+}
+
+pub fn numbers(size: Size) -> List<Int> { List.filled_by(size, index => index) }
+
+fn repeated(times: Size, add: fn(take Edit, Int) -> Edit fails changeset.TooLong) -> Edit {
+  var change = Edit()
+  for index in 0..times { change = add(change, index) }
+  change
+}
+
+fn setting(key: Int, value: Int) -> Patch<Int, Int> { Map.of_pairs([(key, :set(value))]) }
