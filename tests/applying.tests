@@ -52,3 +52,21 @@ test "a sequence can be rebuilt from its steps" {
   saved = page("ab").apply(Edit().retain(1, set(:bold, "on")).retain(1))
   expect Page().apply(Edit.of(saved.as_change().steps)) == saved
 }
+
+// The laws are stated with `==`, so they would say little if it overlooked a difference.
+test "sequences are equal only if their elements and attributes are" {
+  bold = Page.of(chars("ab"), styled(:bold, "on"))
+  pages = [
+    page(""),
+    page("a"),
+    page("ab"),
+    page("ba"),
+    bold,
+    bold.apply(Edit().retain(1).retain(1, clear(:bold))),
+    Page.of(chars("ab"), styled(:bold, "off")),
+    Page.of(chars("ab"), styled(:color, "on")),
+  ]
+  (one, other) = (each(0..pages.size), each(0..pages.size))
+  expect (pages[one] == pages[other]) == (one == other)
+  expect (pages[one].as_change() == pages[other].as_change()) == (one == other)
+}

@@ -54,3 +54,9 @@ test "a change can be sent as its steps" {
   received = json.decode<Message>(json.encode(Message { steps: change.steps }))
   expect Edit.of(received.steps) == change
 }
+
+test "a message is refused if its count isn't a Size" {
+  expect json.decode<Message>(`{"steps":[{"delete":1}]}`).steps == [:delete(1)]
+  expect json.try_decode<Message>(`{"steps":[{"delete":-1}]}`) is none
+  expect json.try_decode<Message>(`{"steps":[{"delete":72057594037927937}]}`) is none
+}
