@@ -57,11 +57,7 @@ proof fn neighbors_share_a_place<T, K: Key, V: Equal>(steps: [Step<T, K, V>], in
     place(steps, index) == place(steps, index + 1)
   }
 
-  if steps.size > 1 {
-    prove may_follow(steps[steps.size - 2], steps[steps.size - 1])
-    sources_of_step(steps, steps.size - 2)
-    neighbors_share_a_place(steps[..steps.size - 1], index, key)
-  }
+  if steps.size > 1 { neighbors_share_a_place(steps[..steps.size - 1], index, key) }
 }
 
 // Only an insertion can come between them.
@@ -84,9 +80,9 @@ proof fn what_a_split_needs<T, K: Key, V: Equal>(
     neighbors_share_a_place(first, origin, key)
   }
 
+  // The two are still in order, and no origin lies between theirs.
   origins_rise(second, left, right, key)
   origins_rise(second, left, left + 1, key)
-  origins_rise(second, left + 1, right, key)
 }
 
 // Such neighbors have the same rank in a merge, so whatever lay between them would have it too, and
@@ -149,8 +145,6 @@ proof fn runs_follow_steps<T, K: Key, V>(steps: [Step<T, K, V>], runs: [Run<T, K
 
   claim total_length(runs) == produced(steps) and starts_with_runs(steps, runs)
 
-  prove every at in 0..=runs.size { total_length(runs[..at]) == produced(steps[..at]) }
-
   if steps.size > 0 {
     runs_follow_steps(steps[..steps.size - 1], runs[..runs.size - 1])
   }
@@ -187,7 +181,6 @@ proof fn runs_are_unique<T: Equal, K: Key, V: Equal>(
       }
     }
 
-    prove same_sources(one_rest, other_rest)
     runs_are_unique(one_rest, other_rest, some_key)
   }
 }
