@@ -1,6 +1,7 @@
 # Notes
 ## Open questions
 - **Which comparisons need passing in?** I took it that none has to be an argument. Elements are never compared. Keys and values are compared by their own types' `==`, and a value's type can supply its own test for that. A key has to be usable in a Map, which rules out a float.
+- **Does "exactly" mean more than `==`?** I took it that it doesn't. If a value's type says that "teal" equals "TEAL", then undoing a change from one to the other leaves "TEAL", and two people's merges may spell it differently. The same goes for 0.0 and -0.0.
 - **How do attributes count toward a change's size?** If one change sets m attributes on a range, and the other cuts that range into n pieces, the result can have n steps with m attributes each. So I read "time proportional to the changes' sizes" as counting a step's attributes once for each piece that it's cut into. For a bounded number of attributes on a step, that's linear in the steps and inserted elements.
 
 ## Rules that must always hold
@@ -16,4 +17,5 @@
 - An insertion survives inside a range that a concurrent change deletes. A deletion beats a concurrent change to the element's attributes, whoever wins ties.
 - A replacement counts as an insertion at the start of the range that it replaces.
 - An inverse leaves out the settings that changed nothing.
+- A NaN is kept like any other value, but a sequence or a change that holds one isn't `==` to anything, even itself.
 - Only lengths are checked. A change that was made for another sequence of the same length is accepted.

@@ -54,19 +54,41 @@ Lengths that don't fit fail with `LengthMismatch`, a sequence of over 2^56 eleme
 ## Good to know
 - **Ties.** Where both sides insert at one place, the winner's elements come first. Where both set or clear one attribute of an element, the winner's setting stands. Everyone has to agree on who wins, so if Ann calls `ann.transform(bob, :ours)`, Bob calls `bob.transform(ann, :theirs)`.
 - **More than two people** need one agreed order of changes, such as a server gives. tests/server.tests has a small server and its clients.
-- **Comparisons** come from your types. Elements needn't have one, a key can be anything that a Map takes, and a value needs `==`, which its type can define with `is Equal`. Values that are `==` are treated as interchangeable. Attributes are Maps whose order can differ between two equal sequences, so sort the keys before you render or hash them.
+- **Comparisons** come from your types. Elements needn't have one, a key can be anything that a Map takes, and a value needs `==`, which its type can define with `is Equal`. Values that are `==` are treated as interchangeable, so a merge or an undo may leave either one, and "close enough" isn't a safe test. Attributes are Maps whose order can differ between two equal sequences, so sort the keys before you render or hash them.
 - **Time.** `compose` and `transform` make one pass over the steps and inserted elements of the two changes, however many elements those retain or delete. A step's attributes are handled once for each piece that the other change cuts it into. `apply` also copies the sequence, so to catch up on many changes, compose them first.
 
 ## What's proved
-- Two changes to one sequence, once transformed, give equal sequences in either order, whoever wins ties.
-- A transformed change retains everything that the other side inserted, and deletes an old element only if its original did.
+**Merging**
+- Two changes to one sequence, once transformed, give equal sequences in either order, whoever wins ties. That holds whether one side calls `transform` or each does.
+- The merge has what either side inserted and the old elements that neither deleted, and nothing else.
+- Each insertion stays at its place among the old elements. Where both sides insert at one place, the winner's elements come first. Elements that one side inserted together stay together.
+- An old element gets both sides' settings, and the winner's where they name the same attribute. An inserted element has just the attributes that it was given.
+
+**Applying, composing and undoing**
+- `apply` puts each element where the change's steps say, with the attributes that they say.
 - Applying a composition equals applying its parts in turn.
 - Applying a change and then its inverse gives a sequence equal to the original.
-- `apply` puts each element where the change's steps say, with the attributes that they say.
-- `apply`, `compose`, `invert` and `transform` fail with `LengthMismatch` exactly when the lengths don't fit. Only `transform` can fail otherwise, and only if the two results together have over 2^56 elements.
+
+**Building and reading**
+- A change built by `retain`, `insert` and `delete`, or by `Changeset.of` from any steps, does what those steps say.
 - Every changeset is in the normal form: no step is empty, neighbors that could be one step are joined, and an insertion comes before a deletion at the same place.
+- `Changeset.of(change.steps)` equals the change, and a sequence rebuilt from `as_change` equals the sequence.
+- `Sequence.of` holds what it was given. `get` and `runs` return exactly a sequence's elements and attributes, and `elements` its elements. No run is empty, and neighboring runs have different attributes.
+- A cursor passes no retained element, and ends up next to the nearest one on its anchor's side, or at that end if there's none.
+
+**Refusals**
+- `apply`, `compose`, `invert` and `transform` fail with `LengthMismatch` exactly when the lengths don't fit. Only `transform` can fail otherwise, and only if the two results together have over 2^56 elements.
+- Building fails exactly when a length would be over 2^56, and `map_position` exactly when the cursor is outside the sequence.
 - No call panics, short of running out of memory.
 
-The laws are in proved.stet, and meaning.stet defines the claims' terms. The proofs are checked for the types that this project uses, such as `Char` elements with `Text` keys and `Int` values, and not for all types at once.
+The claims are on the functions, the laws that take several calls are in proved.stet, and meaning.stet defines their terms.
 
-These are only tested, against a plain model that works one element at a time: who wins each tie, which attributes a merge ends up with, where cursors go, what `Changeset.of`, `elements` and `runs` return, and that three clients converge under a server. Linear time is only tested too, on changes of a million steps (test/large.stet).
+**Where the proofs stop.** They're checked for `Char` elements with `Text` keys and `Int` values, and not for all types at once. They don't cover values that can be `==` without being identical, such as floats or a type with its own `==`. In your build, a few internal conditions are checked at run time instead, which `stet add` lists as guards and panics.
+
+`stet prove` proves each program in this folder in turn, and prints "Not proved, since this program doesn't build their code" for loops that one of them doesn't use. The same run proves those for proved.stet.
+
+## What's only tested
+- **Values with their own `==`.** Merging, composing and undoing are compared with a plain model, for names that ignore case and for floats with NaNs and both zeros (tests/comparisons.tests).
+- **Time.** Doubling the changes multiplies the counted work of `compose` and `transform` by at most 2.2, for pairs of seven shapes (test/growth.stet). That leaves out many attributes on a step that's cut into many pieces, which isn't linear. test/large.stet runs changes of a million steps under a loose time limit.
+- That three clients converge under a server, and that a change survives being sent as JSON.
+- That an inverse leaves out settings which changed nothing, that a merge near 2^56 elements is accepted if it fits, and the numbers in a failure.
