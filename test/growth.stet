@@ -10,7 +10,16 @@ const max_growth = 2.2
 
 // Each shape is tried against the others in its group. Many attributes against many steps isn't
 // linear, as NOTES.md explains.
-const few_attributes: List<Shape> = [:uniform, :striped, :scattered, :replacing, :replacing_by_runs]
+const few_attributes: List<Shape> = [
+  :uniform,
+  :striped,
+  :scattered,
+  :replacing,
+  :replacing_by_runs,
+  :cleared,
+  :emptied,
+]
+
 const few_steps: List<Shape> = [:uniform, :replacing, :wide, :overlapping]
 const pairs = pairs_of(few_attributes) + pairs_of(few_steps)
 

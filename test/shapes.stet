@@ -13,6 +13,8 @@ pub type Shape =
   | replacing_by_runs  // The same, by insertions that each have different attributes.
   | wide               // One step that sets as many attributes as there are elements.
   | overlapping        // One that clears as many, of which half are those.
+  | cleared            // An insertion that had as many attributes, until a change cleared them.
+  | emptied            // Two settings, in a Map that used to hold as many.
 
 pub fn Shape.change(self, size: Size) -> Edit {
   match self {
@@ -26,6 +28,15 @@ pub fn Shape.change(self, size: Size) -> Edit {
     )
     :wide => Edit().retain(size, Map.of(numbers(size), key => (key, :set(1))))
     :overlapping => Edit().retain(size, Map.of(numbers(size), key => (2 * key, :clear)))
+    :cleared => Edit()
+      .insert(numbers(size), Map.of(numbers(size), key => (key, 1)))
+      .delete(size)
+      .compose(Edit().retain(size, Map.of(numbers(size), key => (key, :clear))))
+    :emptied => {
+      var patch: Patch<Int, Int> = Map.of(numbers(size), key => (key, :set(1)))
+      for key in 2..size { patch.swap_remove(key) }
+      Edit().retain(size, patch)
+    }
   }
 }
 
