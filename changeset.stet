@@ -74,7 +74,7 @@ pub fn Changeset.of(steps: [Step<T, K, V>]) -> Changeset<T, K, V> fails TooLong 
   }
 
   claim if succeeds { same_sources(result.steps, steps) }
-  claim if succeeds and is_normal(steps) { identical(result.steps, steps) }
+  claim if succeeds and is_normal(steps) { same_steps(result.steps, steps) }
   claim never panics
 
   var change = Changeset<T, K, V>.new()
@@ -82,7 +82,11 @@ pub fn Changeset.of(steps: [Step<T, K, V>]) -> Changeset<T, K, V> fails TooLong 
     invariant change.size_before == consumed(steps[..index])
       and change.size_after == produced(steps[..index])
     invariant same_sources(change.steps, steps[..index])
-    invariant if is_normal(steps) { identical(change.steps, steps[..index]) }
+    invariant if is_normal(steps) { same_steps(change.steps, steps[..index]) }
+
+    prove if is_normal(steps) and index > 0 { may_follow(change.steps[index - 1], step) } by {
+      prove may_follow(steps[index - 1], steps[index])
+    }
 
     change = match step {
       :retain(count, patch) => change.retain(count, patch)
@@ -174,7 +178,7 @@ fn Changeset.add_retain(edit self, count: Size, patch: Patch<K, V>) {
   if edit @steps.last() is :retain(last_count, last_patch) and last_patch == patch {
     last_count += count
   } else {
-    @steps.push(:retain(count, patch))
+    @steps.push(:retain(count, compact(patch)))
   }
 }
 
@@ -206,7 +210,7 @@ fn Changeset.add_insert(edit self, elements: [T], attributes: Attributes<K, V>) 
   if at > 0 and edit @steps[at - 1] is :insert(earlier, theirs) and theirs == attributes {
     earlier.extend(elements)
   } else {
-    @steps.insert(at, :insert(copy elements, attributes))
+    @steps.insert(at, :insert(copy elements, compact(attributes)))
   }
 }
 
@@ -229,4 +233,12 @@ fn Changeset.add_delete(edit self, count: Size) {
   } else {
     @steps.push(:delete(count))
   }
+}
+
+// A plain copy of a Map keeps the room of every entry that it ever had, and so would each piece
+// that its step is later cut into. This one costs only what the Map holds now.
+fn compact<K: Key + Copy, V: Copy>(map: Map<K, V>) -> Map<K, V> {
+  claim same_entries(result, map)
+
+  map.filter((_, _) => true)
 }

@@ -111,14 +111,33 @@ spec fn extends<T, K: Key, V>(
   consumed(longer) == consumed(steps + [step]) and same_sources(longer, steps + [step])
 }
 
+// Whether two lists of steps differ in nothing but how their Maps are laid out.
+spec fn same_steps<T, K: Key, V>(one: [Step<T, K, V>], other: [Step<T, K, V>]) -> Bool {
+  one.size == other.size and every at in 0..one.size {
+    match (one[at], other[at]) {
+      (:retain(count, ours), :retain(other_count, theirs)) =>
+        count == other_count and same_entries(ours, theirs)
+      (:insert(elements, ours), :insert(other_elements, theirs)) =>
+        identical(elements, other_elements) and same_entries(ours, theirs)
+      (:delete(count), :delete(other_count)) => count == other_count
+      else => false
+    }
+  }
+}
+
+spec fn same_entries<K: Key, V>(one: Map<K, V>, other: Map<K, V>) -> Bool {
+  every key: K { identical(one.get(key), other.get(key)) }
+}
+
 // Whether the step was added as it is, if the normal form allows that.
 spec fn appends_if_normal<T, K: Key, V: Equal>(
   longer: [Step<T, K, V>],
   steps: [Step<T, K, V>],
   step: Step<T, K, V>,
 ) -> Bool {
+  opaque
   if step.length() > 0 and (steps.size == 0 or may_follow(steps[steps.size - 1], step)) {
-    identical(longer, steps + [step])
+    same_steps(longer, steps + [step])
   } else {
     true
   }
