@@ -21,7 +21,10 @@ const few_attributes: List<Shape> = [
 ]
 
 const few_steps: List<Shape> = [:uniform, :replacing, :wide, :overlapping]
-const pairs = pairs_of(few_attributes) + pairs_of(few_steps)
+
+// These have many attributes and many steps, but their results are no larger than they are.
+const small_results: List<(Shape, Shape)> = [(:wide_insertion, :thinned)]
+const pairs = pairs_of(few_attributes) + pairs_of(few_steps) + small_results
 
 fn pairs_of(group: [Shape]) -> List<(Shape, Shape)> {
   group.flat_map(first => group.map(second => (first, second)))

@@ -13,6 +13,8 @@ pub type Shape =
   | replacing_by_runs  // The same, by insertions that each have different attributes.
   | wide               // One step that sets as many attributes as there are elements.
   | overlapping        // One that clears as many, of which half are those.
+  | wide_insertion     // A replacement of them all, by one insertion with as many attributes.
+  | thinned            // Every other element is deleted, and as many are added at the end.
   | cleared            // An insertion that had as many attributes, until a change cleared them.
   | emptied            // Two settings, in a Map that used to hold as many.
 
@@ -28,9 +30,11 @@ pub fn Shape.change(self, size: Size) -> Edit {
     )
     :wide => Edit().retain(size, Map.of(numbers(size), key => (key, :set(1))))
     :overlapping => Edit().retain(size, Map.of(numbers(size), key => (2 * key, :clear)))
-    :cleared => Edit()
-      .insert(numbers(size), Map.of(numbers(size), key => (key, 1)))
-      .delete(size)
+    :wide_insertion =>
+      Edit().insert(numbers(size), Map.of(numbers(size), key => (key, 1))).delete(size)
+    :thinned =>
+      repeated(size / 2, (change, _) => change.delete(1).retain(1)).insert(numbers(size / 2))
+    :cleared => Shape.wide_insertion.change(size)
       .compose(Edit().retain(size, Map.of(numbers(size), key => (key, :clear))))
     :emptied => {
       var patch: Patch<Int, Int> = Map.of(numbers(size), key => (key, :set(1)))
