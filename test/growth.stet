@@ -1,15 +1,15 @@
 // Checks that composing and transforming changes of twice the size takes about twice the work.
-// A clock is too noisy for that, so this has `stet eval --cost` count the work of `perform`.
 import error
 import exec
-import json { Json }
+import json
 import ./shapes { Shape }
+import ./work { Report }
 
 const sizes = [2048, 4096, 8192]
 const max_growth = 2.2
 
-// Each shape is tried against the others in its group. Many attributes against many steps isn't
-// linear, as NOTES.md explains.
+// Each shape is tried against the others in its group. Many attributes against many steps can
+// have a result that isn't linear, so proportion.stet checks those.
 const few_attributes: List<Shape> = [
   :uniform,
   :striped,
@@ -42,19 +42,6 @@ pub fn perform(pair: Size, operation: Operation, size: Size) {
   }
 }
 
-// The parts of `stet eval --json` that are needed here.
-data Report is Json { lines: List<Line> }
-data Line { cases: List<Case> }
-data Case { choices: List<Text>, ending: Text, work: Int }
-
-// The work of one call of `perform`, including that of building its changes.
-fn Report.work(self, pair: Size, operation: Operation, size: Size) -> Int {
-  choices: List<Text> = ["{pair}", operation.name, "{size}"]
-  case = @lines[0].cases.first_where(each => each.choices == choices and each.ending == "finished")
-    else fail error.other("{operation.name} of {pairs[pair]} didn't finish at size {size}")
-  case.work
-}
-
 fn main() {
   report = json.decode<Report>(exec.output("""
     stet eval test/growth.stet --cost --json --for 5m
@@ -63,13 +50,16 @@ fn main() {
 
   for pair in 0..pairs.size {
     for operation in [Operation.compose, :transform] {
-      work =
-        sizes.map(size => report.work(pair, operation, size) - report.work(pair, :nothing, size))
-      summary = "{operation.name} of {pairs[pair]} takes {work} units of work"
+      units = sizes.map(size => {
+        building = report.work(["{pair}", "nothing", "{size}"])
+        report.work(["{pair}", operation.name, "{size}"]) - building
+      })
+
+      summary = "{operation.name} of {pairs[pair]} takes {units} units of work"
       Console.print(summary)
-      for at in 1..work.size {
-        if work[at - 1] <= 0 { fail error.other("{summary}, so it wasn't counted") }
-        if F64(work[at]) > max_growth * F64(work[at - 1]) {
+      for at in 1..units.size {
+        if units[at - 1] <= 0 { fail error.other("{summary}, so it wasn't counted") }
+        if F64(units[at]) > max_growth * F64(units[at - 1]) {
           fail error.other("{summary}, which isn't linear")
         }
       }

@@ -8,9 +8,12 @@ pub type Edit = Changeset<Int, Int, Int>
 pub type Shape =
   | uniform            // One setting for all the elements.
   | striped            // A different setting for each.
+  | spotted            // A setting of a different attribute for each.
+  | flickering         // Every other element is cleared of an attribute that it doesn't have.
   | scattered          // Every other element is replaced.
   | replacing          // All of them are replaced, by one insertion.
   | replacing_by_runs  // The same, by insertions that each have different attributes.
+  | numbered_runs      // The same, with an attribute that no other shape sets.
   | wide               // One step that sets as many attributes as there are elements.
   | overlapping        // One that clears as many, of which half are those.
   | wide_insertion     // A replacement of them all, by one insertion with as many attributes.
@@ -22,12 +25,13 @@ pub fn Shape.change(self, size: Size) -> Edit {
   match self {
     :uniform => Edit().retain(size, setting(0, -1))
     :striped => repeated(size, (change, index) => change.retain(1, setting(0, index)))
+    :spotted => repeated(size, (change, index) => change.retain(1, setting(index, 1)))
+    :flickering =>
+      repeated(size / 2, (change, _) => change.retain(1).retain(1, Map.of_pairs([(-2, :clear)])))
     :scattered => repeated(size / 2, (change, index) => change.retain(1).insert([index]).delete(1))
     :replacing => repeated(size, (change, index) => change.delete(1).insert([index]))
-    :replacing_by_runs => repeated(
-      size,
-      (change, index) => change.delete(1).insert([index], Map.of_pairs([(0, index)])),
-    )
+    :replacing_by_runs => runs(size, 0)
+    :numbered_runs => runs(size, -1)
     :wide => Edit().retain(size, Map.of(numbers(size), key => (key, :set(1))))
     :overlapping => Edit().retain(size, Map.of(numbers(size), key => (2 * key, :clear)))
     :wide_insertion =>
@@ -50,6 +54,10 @@ fn repeated(times: Size, add: fn(take Edit, Int) -> Edit fails changeset.TooLong
   var change = Edit()
   for index in 0..times { change = add(change, index) }
   change
+}
+
+fn runs(size: Size, key: Int) -> Edit {
+  repeated(size, (change, index) => change.delete(1).insert([index], Map.of_pairs([(key, index)])))
 }
 
 fn setting(key: Int, value: Int) -> Patch<Int, Int> { Map.of_pairs([(key, :set(value))]) }

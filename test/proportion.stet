@@ -1,0 +1,83 @@
+// Checks that, for every pair of shapes, the work of an operation is in proportion to what it's
+// given and what it returns. The sizes are small, since some results grow as their square.
+import changeset { Sequence }
+import error
+import exec
+import json
+import ./shapes { Edit, Shape, numbers }
+import ./work { Report }
+
+const sizes = [256, 1024]
+
+// Quadratic work would be 4 times the rate at the larger size. Linear work varies by up to a
+// quarter from size to size, where it's spent on large Maps.
+const max_growth = 1.5
+
+pub type Operation = nothing | compose | transform | invert
+
+// Returns the changes that the operation reads and makes.
+pub fn perform(one: Shape, other: Shape, operation: Operation, size: Size) -> List<Edit> {
+  first = one.change(size)
+  second = other.change(size)
+  original = Sequence<Int, Int, Int>.of(numbers(size)).apply(first)
+  match operation {
+    :nothing => []
+    :compose => {
+      both = first.compose(second)
+      [first, second, both]
+    }
+    :transform => {
+      after = first.transform(second, :ours)
+      [first, second, after.ours, after.theirs]
+    }
+    :invert => {
+      inverse = second.invert(original)
+      [original.as_change(), second, inverse]
+    }
+  }
+}
+
+// Counts a change's steps, inserted elements and attributes.
+fn weight(change: Edit) -> Int {
+  change.steps.sum(step => match step {
+    :retain(_, patch) => 1 + patch.size
+    :insert(elements, attributes) => 1 + elements.size + attributes.size
+    :delete(_) => 1
+  })
+}
+
+// The work for each unit of weight, leaving out that of building the changes.
+fn rate(report: Report, one: Shape, other: Shape, operation: Operation, size: Size) -> F64 {
+  building = report.work([one.name, other.name, "nothing", "{size}"])
+  units = report.work([one.name, other.name, operation.name, "{size}"]) - building
+  if units <= 0 {
+    fail error.other("{operation.name} of {(one, other)} wasn't counted")
+  }
+
+  F64(units) / F64(perform(one, other, operation, size).sum(weight))
+}
+
+fn main() {
+  report = json.decode<Report>(exec.output("""
+    stet eval test/proportion.stet --cost --json --for 5m
+    _=perform(each(Shape.all),each(Shape.all),each(Operation.all),each(sizes))
+    """))
+
+  var slow = 0
+  for operation in [Operation.compose, :transform, :invert] {
+    for one in Shape.all {
+      for other in Shape.all {
+        small = rate(report, one, other, operation, sizes[0])
+        large = rate(report, one, other, operation, sizes[1])
+        if large > max_growth * small {
+          Console.print("{operation.name} of {(one, other)}: {small.round()}, then {large.round()}")
+          slow += 1
+        }
+      }
+    }
+  }
+
+  if slow > 0 {
+    fail error.other("the work is out of proportion in {slow} cases")
+  }
+}
