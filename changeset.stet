@@ -5,8 +5,8 @@
 
 pub module
 
-part attributes, compose, invert, meaning, positions, reader, sequence, transform
-part proofs/lemmas
+part blend, compose, invert, meaning, positions, reader, sequence, transform
+part proofs/lemmas, proofs/merging
 
 // This package uses `require` and `claim never panics`, and not `proved require` or
 // `must not panic`. Those would make each user's release prove the claims again for its own types,

@@ -21,9 +21,12 @@ pub fn Changeset.compose(self, next: Changeset<T, K, V>) -> Changeset<T, K, V>
   // Both readers stay at the same place in the sequence that lies between the two changes.
   var first = Reader { steps: @steps }, second = Reader { steps: next.steps }
   var both = Changeset<T, K, V>.new()
+  var patches = Blend { rule: :in_turn, first: @steps, second: next.steps }
+  var values = Blend { rule: :applied, first: @steps, second: next.steps }
   loop {
     invariant first.produced() == second.consumed()
     invariant both.size_before == first.consumed() and both.size_after == second.produced()
+    invariant patches.describes(both.steps) and values.describes(both.steps)
     invariant composes(both.steps, @steps, next.steps, both.size_after)
     decreases first.steps.size - first.index + second.steps.size - second.index
 
@@ -36,14 +39,16 @@ pub fn Changeset.compose(self, next: Changeset<T, K, V>) -> Changeset<T, K, V>
         both.add_insert(elements, attributes)
         second.advance(elements.size)
       }
-      (:retain(_, earlier), :retain(_, later)) => {
+      (:retain(_, _), :retain(_, _)) => {
+        patches.move_to(first.index, second.index)
         count = advance_together(edit first, edit second)
-        both.add_retain(count, composed_patch(earlier, later))
+        both.add_blended_retain(count, edit patches)
       }
       (:retain(_, _), :delete(_)) => both.add_delete(advance_together(edit first, edit second))
-      (:insert(elements, attributes), :retain(_, patch)) => {
+      (:insert(elements, _), :retain(_, _)) => {
+        values.move_to(first.index, second.index)
         count = advance_together(edit first, edit second)
-        both.add_insert(elements[..count], patched(attributes, patch))
+        both.add_blended_insert(elements[..count], edit values)
       }
       (:insert(_, _), :delete(_)) => _ = advance_together(edit first, edit second)
       (:end, :end) => return both

@@ -22,9 +22,11 @@ pub fn Changeset.invert(self, original: Sequence<T, K, V>) -> Changeset<T, K, V>
   // Both readers stay at the same place in the original.
   var runs = Reader { steps: original.content.steps }, change = Reader { steps: @steps }
   var inverse = Changeset<T, K, V>.new()
+  var patches = Blend { rule: :undoing, first: original.content.steps, second: @steps }
   loop {
     invariant runs.produced() == change.consumed()
     invariant inverse.size_before == change.produced() and inverse.size_after == change.consumed()
+    invariant patches.describes(inverse.steps)
     invariant restores(inverse.steps, @steps, original.content.steps, inverse.size_after)
     decreases runs.steps.size - runs.index + change.steps.size - change.index
 
@@ -33,9 +35,10 @@ pub fn Changeset.invert(self, original: Sequence<T, K, V>) -> Changeset<T, K, V>
         inverse.add_delete(elements.size)
         change.advance(elements.size)
       }
-      (:insert(_, attributes), :retain(_, patch)) => {
+      (:insert(_, _), :retain(_, _)) => {
+        patches.move_to(runs.index, change.index)
         count = advance_together(edit runs, edit change)
-        inverse.add_retain(count, inverse_patch(patch, attributes))
+        inverse.add_blended_retain(count, edit patches)
       }
       (:insert(elements, attributes), :delete(_)) => {
         count = advance_together(edit runs, edit change)

@@ -190,16 +190,16 @@ spec fn retains<T, K: Key, V>(steps: [Step<T, K, V>], origin: Int) -> Bool {
   steps[steps.size - 1] is :retain(count, _) and offset < count
 }
 
-// Whether `after_first` keeps the first `size` elements that `first` makes, apart from any old ones
-// that the concurrent change `second` deletes.
+// Whether `after_first` keeps the elements that `first` makes, from `start` on, apart from any old
+// ones that the concurrent change `second` deletes.
 spec fn spares<T, K: Key, V>(
   after_first: [Step<T, K, V>],
   first: [Step<T, K, V>],
   second: [Step<T, K, V>],
-  size: Int,
+  start: Int,
 ) -> Bool {
   every key: K {
-    every index in 0..size {
+    every index in start..consumed(after_first) {
       retains(after_first, index)
         == if source(first, index, key) is :retained(origin, _) {
           retains(second, origin)

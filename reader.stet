@@ -19,7 +19,16 @@ type Piece<T, K: Key, V> =
   | end
 
 fn Reader.peek(self) -> Piece<T, K, V> {
-  claim (result is :end) == (@index == @steps.size)
+  claim match (result, @steps.get(@index)) {
+    (:retain(count, patch), :retain(whole, its_patch)) =>
+      count == whole - @offset and identical(patch, its_patch)
+    (:insert(elements, attributes), :insert(whole, its_attributes)) =>
+      elements.size == whole.size - @offset and identical(attributes, its_attributes)
+    (:delete(count), :delete(whole)) => count == whole - @offset
+    (:end, none) => true
+    else => false
+  }
+
   claim match result {
     :retain(count, _) =>
       @consumed() + count <= consumed(@steps) and @produced() + count <= produced(@steps)

@@ -30,8 +30,8 @@ pub fn Changeset.transform(self, theirs: Changeset<T, K, V>, winner: Side) -> Tr
 
   // Neither side loses an element to the merge, unless the other side deleted it.
   claim if succeeds {
-    spares(result.theirs.steps, @steps, theirs.steps, @size_after)
-      and spares(result.ours.steps, theirs.steps, @steps, theirs.size_after)
+    spares(result.theirs.steps, @steps, theirs.steps, 0)
+      and spares(result.ours.steps, theirs.steps, @steps, 0)
   }
 
   // Both sides' attributes reach the result, and the winner's stand where they conflict.
@@ -70,11 +70,25 @@ pub fn Changeset.transform(self, theirs: Changeset<T, K, V>, winner: Side) -> Tr
   match winner {
     :ours => {
       (winning, losing) = transform_pair(self, theirs)
+      proof what_a_merge_does(
+        @steps,
+        losing.steps,
+        theirs.steps,
+        winning.steps,
+        3 * @size_before + 1,
+      )
       proof order_keeps_together(@steps, losing.steps, theirs.steps, winning.steps)
       Transformed { ours: winning, theirs: losing }
     }
     :theirs => {
       (winning, losing) = transform_pair(theirs, self)
+      proof what_a_merge_does(
+        theirs.steps,
+        losing.steps,
+        @steps,
+        winning.steps,
+        3 * @size_before + 1,
+      )
       proof order_keeps_together(theirs.steps, losing.steps, @steps, winning.steps)
       Transformed { ours: losing, theirs: winning }
     }
@@ -95,70 +109,83 @@ fn transform_pair<T: Copy + Owned, K: Key + Copy + Owned, V: Equal + Copy + Owne
   }
 
   claim if succeeds {
-    converge(winning.steps, result.1.steps, losing.steps, result.0.steps, result.0.size_after)
-  }
-
-  claim if succeeds {
-    spares(result.1.steps, winning.steps, losing.steps, winning.size_after)
-      and spares(result.0.steps, losing.steps, winning.steps, losing.size_after)
-  }
-
-  claim if succeeds {
-    merges_attributes(winning.steps, result.1.steps, losing.steps, result.0.steps)
-  }
-
-  claim if succeeds {
-    merges_in_order(winning.steps, result.1.steps, losing.steps, result.0.steps)
+    is_merged(
+      winning.steps,
+      result.1.steps,
+      losing.steps,
+      result.0.steps,
+      3 * winning.size_before + 1,
+    )
   }
 
   // Both readers stay at the same place in the sequence that the changes were made to.
   var winner = Reader { steps: winning.steps }, loser = Reader { steps: losing.steps }
   var new_winning = Changeset<T, K, V>.new(), new_losing = Changeset<T, K, V>.new()
+
+  // The winner's settings all stand, so they're blended with nothing.
+  var winning_patches = Blend { rule: :in_turn, first: winning.steps, second: [] }
+  var losing_patches = Blend { rule: :uncontested, first: losing.steps, second: winning.steps }
   loop {
     invariant identical(winner.steps, winning.steps) and identical(loser.steps, losing.steps)
+    invariant winning_patches.rule == :in_turn and winning_patches.second.size == 0
+    invariant identical(winning_patches.first, winning.steps)
+    invariant losing_patches.rule == :uncontested and identical(losing_patches.first, losing.steps)
+    invariant identical(losing_patches.second, winning.steps)
+    invariant winning_patches.describes(new_winning.steps)
+    invariant losing_patches.describes(new_losing.steps)
     invariant winner.consumed() == loser.consumed()
     invariant new_winning.size_before == loser.produced()
       and new_losing.size_before == winner.produced()
     invariant new_winning.size_after
       == new_losing.size_after
       <= winner.produced() + loser.produced()
-    invariant converge(
-      winning.steps, new_losing.steps, losing.steps, new_winning.steps, new_winning.size_after,
+    invariant is_merged(
+      winning.steps,
+      new_losing.steps,
+      losing.steps,
+      new_winning.steps,
+      winner.next_rank(),
     )
-    invariant spares(new_losing.steps, winning.steps, losing.steps, new_losing.size_before)
-    invariant spares(new_winning.steps, losing.steps, winning.steps, new_winning.size_before)
-    invariant merges_attributes(winning.steps, new_losing.steps, losing.steps, new_winning.steps)
-    invariant merges_in_order(winning.steps, new_losing.steps, losing.steps, new_winning.steps)
-
-    // Nothing that's merged so far ranks above what can come next.
-    invariant every key: K {
-      every index in 0..new_winning.size_after {
-        rank(winning.steps, new_losing.steps, losing.steps, new_winning.steps, index, key)
-          <= 3 * winner.consumed()
-            + if winner.steps.get(winner.index) is :insert(_, _) { 0 } else { 1 }
-      }
-    }
-
     decreases winner.steps.size - winner.index + loser.steps.size - loser.index
 
     spec earlier_winning = new_winning.steps
     spec earlier_losing = new_losing.steps
+    spec start = new_winning.size_after
+    spec earlier_rank = winner.next_rank()
     match (winner.peek(), loser.peek()) {
       // This arm has to be first, for the winner's insertions to come before the loser's.
       (:insert(elements, attributes), _) => {
-        new_winning = new_winning.insert(elements, attributes)
-        new_losing = new_losing.retain(elements.size)
+        check_size(new_winning.size_after + elements.size)
+        new_winning.add_insert(elements, attributes)
+        new_losing.add_retain(elements.size, Map())
         winner.advance(elements.size)
+        prove lines_up(winning.steps, new_losing.steps, losing.steps, new_winning.steps, start)
       }
       (_, :insert(elements, attributes)) => {
-        new_winning = new_winning.retain(elements.size)
-        new_losing = new_losing.insert(elements, attributes)
+        check_size(new_winning.size_after + elements.size)
+        new_winning.add_retain(elements.size, Map())
+        new_losing.add_insert(elements, attributes)
         loser.advance(elements.size)
+        prove lines_up(winning.steps, new_losing.steps, losing.steps, new_winning.steps, start)
       }
       (:retain(_, winning_patch), :retain(_, losing_patch)) => {
+        winning_patches.move_to(winner.index, 0)
+        losing_patches.move_to(loser.index, winner.index)
+        prove winning_patches.describes(new_winning.steps)
+        prove losing_patches.describes(new_losing.steps)
+        prove same_entries(winning_patches.patch, winning_patch)
+        prove every key: K {
+          identical(
+            losing_patches.patch.get(key),
+            if winning_patch.get(key) is none { losing_patch.get(key) } else { none },
+          )
+        }
+
         count = advance_together(edit winner, edit loser)
-        new_winning = new_winning.retain(count, winning_patch)
-        new_losing = new_losing.retain(count, uncontested(losing_patch, winning_patch))
+        check_size(new_winning.size_after + count)
+        new_winning.add_blended_retain(count, edit winning_patches)
+        new_losing.add_blended_retain(count, edit losing_patches)
+        prove lines_up(winning.steps, new_losing.steps, losing.steps, new_winning.steps, start)
       }
       (:delete(_), :retain(_, _)) =>
         new_winning.add_delete(advance_together(edit winner, edit loser))
@@ -169,12 +196,15 @@ fn transform_pair<T: Copy + Owned, K: Key + Copy + Owned, V: Equal + Copy + Owne
       (:end, _) | (_, :end) => panic("changes to the same sequence end together")
     }
 
-    // What was already merged keeps its rank. Saying so makes the proof of the order quicker.
-    prove every key: K {
-      every index in 0..produced(earlier_losing) {
-        rank(winning.steps, new_losing.steps, losing.steps, new_winning.steps, index, key)
-          == rank(winning.steps, earlier_losing, losing.steps, earlier_winning, index, key)
-      }
-    }
+    proof merge_goes_on(
+      winning.steps,
+      new_losing.steps,
+      losing.steps,
+      new_winning.steps,
+      winner.next_rank(),
+      earlier_losing,
+      earlier_winning,
+      earlier_rank,
+    )
   }
 }

@@ -34,12 +34,11 @@ pub fn Shape.change(self, size: Size) -> Edit {
     :numbered_runs => runs(size, -1)
     :wide => Edit().retain(size, Map.of(numbers(size), key => (key, :set(1))))
     :overlapping => Edit().retain(size, Map.of(numbers(size), key => (2 * key, :clear)))
-    :wide_insertion =>
-      Edit().insert(numbers(size), Map.of(numbers(size), key => (key, 1))).delete(size)
+    :wide_insertion => wide_insertion(size)
     :thinned =>
       repeated(size / 2, (change, _) => change.delete(1).retain(1)).insert(numbers(size / 2))
-    :cleared => Shape.wide_insertion.change(size)
-      .compose(Edit().retain(size, Map.of(numbers(size), key => (key, :clear))))
+    :cleared =>
+      wide_insertion(size).compose(Edit().retain(size, Map.of(numbers(size), key => (key, :clear))))
     :emptied => {
       var patch: Patch<Int, Int> = Map.of(numbers(size), key => (key, :set(1)))
       for key in 2..size { patch.swap_remove(key) }
@@ -54,6 +53,10 @@ fn repeated(times: Size, add: fn(take Edit, Int) -> Edit fails changeset.TooLong
   var change = Edit()
   for index in 0..times { change = add(change, index) }
   change
+}
+
+fn wide_insertion(size: Size) -> Edit {
+  Edit().insert(numbers(size), Map.of(numbers(size), key => (key, 1))).delete(size)
 }
 
 fn runs(size: Size, key: Int) -> Edit {
