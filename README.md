@@ -63,6 +63,7 @@ Lengths that don't fit fail with `LengthMismatch`, a sequence of over 2^56 eleme
 - The merge has what either side inserted and the old elements that neither deleted, and nothing else.
 - Each insertion stays at its place among the old elements. Where both sides insert at one place, the winner's elements come first. Elements that one side inserted together stay together.
 - An old element gets both sides' settings, and the winner's where they name the same attribute. An inserted element has just the attributes that it was given.
+- A transformed change sets or clears only what its author did.
 
 **Applying, composing and undoing**
 - `apply` puts each element where the change's steps say, with the attributes that they say.

@@ -317,6 +317,24 @@ spec fn overrides_nothing<T, K: Key, V>(second: [Step<T, K, V>], first: [Step<T,
   }
 }
 
+// Whether each setting in `rewritten` is one that `change` made to the same element. The other
+// change, as it applies after `change`, says which element that is.
+spec fn sets_only_its_own<T, K: Key, V>(
+  rewritten: [Step<T, K, V>],
+  change: [Step<T, K, V>],
+  after_change: [Step<T, K, V>],
+) -> Bool {
+  every key: K {
+    every index in 0..produced(rewritten) {
+      if source(rewritten, index, key) is :retained(_, some(setting)) {
+        source(after_change, index, key) is :retained(in_change, _)
+          and source(change, in_change, key) is :retained(_, some(own))
+          and identical(setting, own)
+      }
+    }
+  }
+}
+
 // Whether the sequence that these steps make begins with these elements.
 spec fn starts_with_elements<T, K: Key, V>(steps: [Step<T, K, V>], elements: [T]) -> Bool {
   every key: K {

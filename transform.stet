@@ -62,6 +62,12 @@ pub fn Changeset.transform(self, theirs: Changeset<T, K, V>, winner: Side) -> Tr
     }
   }
 
+  // Neither change picks up a setting from the other, which it could impose on a later change.
+  claim if succeeds {
+    sets_only_its_own(result.ours.steps, @steps, result.theirs.steps)
+      and sets_only_its_own(result.theirs.steps, theirs.steps, result.ours.steps)
+  }
+
   claim never panics
   claim terminates
 

@@ -124,10 +124,13 @@ proof fn what_a_merge_does<T, K: Key, V>(
   limit: Int,
 ) {
   require is_merged(winning, after_winning, losing, after_losing, limit)
+  require produced(after_winning) == produced(after_losing)
   claim converge(winning, after_winning, losing, after_losing, produced(after_winning))
   claim spares(after_winning, winning, losing, 0) and spares(after_losing, losing, winning, 0)
   claim merges_attributes(winning, after_winning, losing, after_losing)
   claim merges_in_order(winning, after_winning, losing, after_losing)
+  claim sets_only_its_own(after_losing, winning, after_winning)
+    and sets_only_its_own(after_winning, losing, after_losing)
 
   unfold is_merged(winning, after_winning, losing, after_losing, limit)
 }

@@ -32,6 +32,16 @@ test "the winner's setting stands, and the loser's other settings do too" {
   expect merged(start, ours, theirs, :theirs) == start.apply(theirs)
 }
 
+test "a change that's transformed twice doesn't bring back a setting that was undone" {
+  bolding = Edit().retain(1, set(:bold, "on"))
+  unbolding = Edit().retain(1, clear(:bold))
+  coloring = Edit().retain(1, set(:color, "red"))
+  once = coloring.transform(bolding, each(Side.all)).ours
+  twice = once.transform(unbolding, each(Side.all)).ours
+  expect page("a").apply(bolding).apply(unbolding).apply(twice)
+    == Page.of(['a'], styled(:color, "red"))
+}
+
 test "an insertion survives in a range that the other side deletes, and isn't formatted by it" {
   typing = Edit().retain(1).insert(['x']).retain(1)
   winner = each(Side.all)
