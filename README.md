@@ -69,6 +69,7 @@ Lengths that don't fit fail with `LengthMismatch`, a sequence of over 2^56 eleme
 - `apply` puts each element where the change's steps say, with the attributes that they say.
 - Applying a composition equals applying its parts in turn.
 - Applying a change and then its inverse gives a sequence equal to the original.
+- An inverse does no more than that. It keeps each element that the change kept, and touches only the attributes whose values the change altered.
 
 **Building and reading**
 - A change built by `retain`, `insert` and `delete`, or by `Changeset.of` from any steps, does what those steps say.
@@ -92,4 +93,4 @@ The claims are on the functions, the laws that take several calls are in proved.
 - **Values with their own `==`.** Merging, composing and undoing are compared with a plain model, for names that ignore case and for floats with NaNs and both zeros (tests/comparisons.tests).
 - **Time.** Doubling the changes multiplies the counted work of `compose` and `transform` by at most 2.2, for pairs of seven shapes (test/growth.stet). That leaves out many attributes on a step that's cut into many pieces, which isn't linear. test/large.stet runs changes of a million steps under a loose time limit.
 - That three clients converge under a server, and that a change survives being sent as JSON.
-- That an inverse leaves out settings which changed nothing, that a merge near 2^56 elements is accepted if it fits, and the numbers in a failure.
+- That a merge near 2^56 elements is accepted if it fits, and the numbers in a failure.

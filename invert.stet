@@ -14,6 +14,12 @@ pub fn Changeset.invert(self, original: Sequence<T, K, V>) -> Changeset<T, K, V>
     restores(result.steps, @steps, original.content.steps, @size_before)
   }
 
+  // Deleting everything and inserting the original would restore it too, but merged with someone
+  // else's change, that would wipe out their work.
+  claim if succeeds {
+    undoes_no_more(result.steps, @steps, original.content.steps, @size_before)
+  }
+
   claim never panics
   claim terminates
 
@@ -28,6 +34,7 @@ pub fn Changeset.invert(self, original: Sequence<T, K, V>) -> Changeset<T, K, V>
     invariant inverse.size_before == change.produced() and inverse.size_after == change.consumed()
     invariant patches.describes(inverse.steps)
     invariant restores(inverse.steps, @steps, original.content.steps, inverse.size_after)
+    invariant undoes_no_more(inverse.steps, @steps, original.content.steps, inverse.size_after)
     decreases runs.steps.size - runs.index + change.steps.size - change.index
 
     match (runs.peek(), change.peek()) {

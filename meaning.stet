@@ -160,6 +160,29 @@ spec fn restores<T, K: Key, V>(
   }
 }
 
+// Whether, for those elements, `inverse` inserts only what `change` deleted, and otherwise keeps
+// the element itself and touches only the attributes whose values `change` altered.
+spec fn undoes_no_more<T, K: Key, V>(
+  inverse: [Step<T, K, V>],
+  change: [Step<T, K, V>],
+  original: [Step<T, K, V>],
+  size: Int,
+) -> Bool {
+  every key: K {
+    every index in 0..size {
+      if source(inverse, index, key) is :retained(in_changed, setting) {
+        changed = source(change, in_changed, key)
+        changed is :retained(origin, _)
+          and origin == index
+          and (setting is none)
+            == identical(changed.through(original, key), source(original, index, key))
+      } else {
+        not retains(change, index)
+      }
+    }
+  }
+}
+
 // Whether `first` and then `after_first` do what `second` and then `after_second` do, for the first
 // `size` elements.
 spec fn converge<T, K: Key, V>(

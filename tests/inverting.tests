@@ -1,4 +1,4 @@
-import changeset { LengthMismatch }
+import changeset { LengthMismatch, Side }
 import ./model { Change, Labels, Move, cells_of, cells_with, change_for, sequence_of }
 import ./text { Edit, Page, chars, clear, page, set, styled }
 
@@ -18,6 +18,14 @@ test "an inverse leaves out settings that changed nothing" {
   original = Page.of(chars("ab"), styled(:bold, "on"))
   expect Edit().retain(1, set(:bold, "on")).retain(1, clear(:color)).invert(original)
     == Edit().retain(2)
+}
+
+test "an undo that's merged with someone else's change keeps their work" {
+  original = page("ab")
+  styling = Edit().retain(2, Map.of_pairs([(:bold, :set("on")), (:color, :set("red"))]))
+  deleting = Edit().delete(1).retain(1)
+  undo = styling.invert(original).transform(deleting, each(Side.all)).ours
+  expect original.apply(styling).apply(deleting).apply(undo) == page("b")
 }
 
 test "the original has to fit the change" {
