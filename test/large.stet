@@ -8,7 +8,7 @@ import ./shapes { Edit, Shape, numbers }
 const size = 1_000_000
 const time_limit = 20s
 
-type Numbers = Sequence<Int, Int, Int>
+type Numbers = Sequence<Int, Int, Text>
 
 fn timed<R, E>(name: Str, work: fn() -> R fails E) -> R {
   start = Clock.monotonic()

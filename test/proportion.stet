@@ -19,7 +19,7 @@ pub type Operation = nothing | compose | transform | invert
 pub fn perform(one: Shape, other: Shape, operation: Operation, size: Size) -> List<Edit> {
   first = one.change(size)
   second = other.change(size)
-  original = Sequence<Int, Int, Int>.of(numbers(size)).apply(first)
+  original = Sequence<Int, Int, Text>.of(numbers(size)).apply(first)
   match operation {
     :nothing => []
     :compose => {
@@ -37,11 +37,13 @@ pub fn perform(one: Shape, other: Shape, operation: Operation, size: Size) -> Li
   }
 }
 
-// Counts a change's steps, inserted elements and attributes.
+// Counts a change's steps, inserted elements and attributes, and the bytes of their values.
 fn weight(change: Edit) -> Int {
   change.steps.sum(step => match step {
-    :retain(_, patch) => 1 + patch.size
-    :insert(elements, attributes) => 1 + elements.size + attributes.size
+    :retain(_, patch) =>
+      1 + patch.size + patch.values().sum(each => if each is :set(value) { value.size } else { 0 })
+    :insert(elements, attributes) =>
+      1 + elements.size + attributes.size + attributes.values().sum(value => value.size)
     :delete(_) => 1
   })
 }

@@ -3,7 +3,7 @@
 // size can be both composed and transformed.
 import changeset { Changeset, Patch }
 
-pub type Edit = Changeset<Int, Int, Int>
+pub type Edit = Changeset<Int, Int, Text>
 
 pub type Shape =
   | uniform            // One setting for all the elements.
@@ -17,6 +17,8 @@ pub type Shape =
   | wide               // One step that sets as many attributes as there are elements.
   | overlapping        // One that clears as many, of which half are those.
   | wide_insertion     // A replacement of them all, by one insertion with as many attributes.
+  | heavy              // One setting for all the elements, whose value is longer than they are.
+  | heavy_insertion    // A replacement of them all, by one insertion with such a value.
   | thinned            // Every other element is deleted, and as many are added at the end.
   | cleared            // An insertion that had as many attributes, until a change cleared them.
   | emptied            // Two settings, in a Map that used to hold as many.
@@ -32,15 +34,18 @@ pub fn Shape.change(self, size: Size) -> Edit {
     :replacing => repeated(size, (change, index) => change.delete(1).insert([index]))
     :replacing_by_runs => runs(size, 0)
     :numbered_runs => runs(size, -1)
-    :wide => Edit().retain(size, Map.of(numbers(size), key => (key, :set(1))))
+    :wide => Edit().retain(size, Map.of(numbers(size), key => (key, :set("1"))))
     :overlapping => Edit().retain(size, Map.of(numbers(size), key => (2 * key, :clear)))
     :wide_insertion => wide_insertion(size)
+    :heavy => Edit().retain(size, Map.of_pairs([(0, :set("x".repeat(64 * size)))]))
+    :heavy_insertion =>
+      Edit().insert(numbers(size), Map.of_pairs([(0, "x".repeat(64 * size))])).delete(size)
     :thinned =>
       repeated(size / 2, (change, _) => change.delete(1).retain(1)).insert(numbers(size / 2))
     :cleared =>
       wide_insertion(size).compose(Edit().retain(size, Map.of(numbers(size), key => (key, :clear))))
     :emptied => {
-      var patch: Patch<Int, Int> = Map.of(numbers(size), key => (key, :set(1)))
+      var patch: Patch<Int, Text> = Map.of(numbers(size), key => (key, :set("1")))
       for key in 2..size { patch.swap_remove(key) }
       Edit().retain(size, patch)
     }
@@ -56,11 +61,12 @@ fn repeated(times: Size, add: fn(take Edit, Int) -> Edit fails changeset.TooLong
 }
 
 fn wide_insertion(size: Size) -> Edit {
-  Edit().insert(numbers(size), Map.of(numbers(size), key => (key, 1))).delete(size)
+  Edit().insert(numbers(size), Map.of(numbers(size), key => (key, "1"))).delete(size)
 }
 
 fn runs(size: Size, key: Int) -> Edit {
-  repeated(size, (change, index) => change.delete(1).insert([index], Map.of_pairs([(key, index)])))
+  repeated(size, (change, index) => change.delete(1)
+    .insert([index], Map.of_pairs([(key, "{index}")])))
 }
 
-fn setting(key: Int, value: Int) -> Patch<Int, Int> { Map.of_pairs([(key, :set(value))]) }
+fn setting(key: Int, value: Int) -> Patch<Int, Text> { Map.of_pairs([(key, :set("{value}"))]) }
