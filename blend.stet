@@ -11,86 +11,113 @@ type Rule =
   | undoing      // What brings back the first after the second.
   | uncontested  // The first, unless there's a second.
 
-fn Rule.setting<V: Equal + Copy + Owned>(
-  self,
-  take first: Setting<V>?,
-  take second: Setting<V>?,
-) -> Setting<V>? {
-  match self {
-    :in_turn => second else first
-    :applied => if second is :clear { none } else { second else first }
-    :undoing => {
-      // A setting that changed nothing is left out, so that an undo can't overwrite someone else's
-      // later setting of that attribute.
-      restoring = first else :clear
-      if second is some(setting) and setting != restoring { restoring } else { none }
-    }
-    :uncontested => if second is none { first } else { none }
-  }
-}
+// Where a piece's setting comes from. Knowing that often saves a look at the value, which may be
+// large.
+type Choice = nothing | first | second | clear
 
-// `patch` is what the rule makes of `first[first_at]` and `second[second_at]`. Each Blend adds
-// pieces to one change, and `made` is an element of that change's result which has this patch.
-type Blend<T, K: Key + Copy + Owned, V: Equal + Copy + Owned> {
+// The steps `first[first_at]` and `second[second_at]`, or no steps at all to begin with.
+type Overlap<T, K: Key + Copy + Owned, V: Equal + Copy + Owned> {
   rule: Rule,
   first: [Step<T, K, V>],
   second: [Step<T, K, V>],
   first_at: Int = -1,
   second_at: Int = -1,
+}
+
+fn Overlap.choice(self, key: K) -> Choice {
+  second = setting_at(@second, @second_at, key)
+  match @rule {
+    :in_turn => if second is none { :first } else { :second }
+    :applied => if second is none { :first } else if second is :clear { :nothing } else { :second }
+    :uncontested => if second is none { :first } else { :nothing }
+
+    // A setting that changed nothing is left out, so that an undo can't overwrite someone else's
+    // later setting of that attribute.
+    :undoing => match (setting_at(@first, @first_at, key), second) {
+      (_, none) | (none, :clear) => :nothing
+      (none, _) => :clear
+      (:set(was), :set(now)) if was == now => :nothing
+      else => :first
+    }
+  }
+}
+
+fn Overlap.setting(self, key: K) -> Setting<V>? {
+  chosen = match @choice(key) {
+    :nothing => return none
+    :first => try setting_at(@first, @first_at, key)
+    :second => try setting_at(@second, @second_at, key)
+    :clear => return :clear
+  }
+
+  if chosen is :set(value) { :set(value) } else { :clear }
+}
+
+// Whether this takes a key's setting from the very step that `earlier` took it from.
+fn Overlap.shares_setting(self, earlier: Overlap<T, K, V>, key: K) -> Bool {
+  if @first_at != earlier.first_at and @second_at != earlier.second_at { return false }
+  lasting: Choice = if @first_at == earlier.first_at { :first } else { :second }
+  @choice(key) == lasting and earlier.choice(key) == lasting
+}
+
+// `patch` holds the overlap's settings. Each Blend adds pieces to one change, and `made` is an
+// element of that change's result which has this patch.
+type Blend<T, K: Key + Copy + Owned, V: Equal + Copy + Owned> {
+  overlap: Overlap<T, K, V>,
   patch: Patch<K, V> = Map(),
   made: Int? = none,
 }
-  claim every key: K {
-    identical(
-      @patch.get(key),
-      @rule.setting(setting_at(@first, @first_at, key), setting_at(@second, @second_at, key)),
-    )
-  }
+  claim every key: K { identical(@patch.get(key), @overlap.setting(key)) }
+
+fn Blend.new(rule: Rule, first: [Step<T, K, V>], second: [Step<T, K, V>]) -> Blend<T, K, V> {
+  Blend { overlap: Overlap { rule, first, second } }
+}
 
 // A walk enters each step once and leaves it once, so all its moves together take linear time.
 fn Blend.move_to(edit self, first_at: Size, second_at: Size) {
-  claim @first_at == first_at and @second_at == second_at
+  claim identical(@overlap, Overlap { ..old @overlap, first_at, second_at })
   claim @made is none or (@made == old @made and same_entries(@patch, old @patch))
 
-  var keys = List<K>()
-  if first_at != @first_at {
-    keys += keys_at(@first, @first_at) + keys_at(@first, first_at)
-  }
-
-  if second_at != @second_at {
-    keys += keys_at(@second, @second_at) + keys_at(@second, second_at)
-  }
-
-  (@first_at, @second_at) = (first_at, second_at)
-
+  was = @overlap
+  now = Overlap { ..was, first_at, second_at }
+  keys = differing_keys(was.first, was.first_at, first_at)
+    + differing_keys(was.second, was.second_at, second_at)
   for at, key in keys {
     invariant @made is none or (@made == old @made and same_entries(@patch, old @patch))
     invariant every other: K {
       identical(
         @patch.get(other),
-        if keys[..at].has(other) {
-          @rule.setting(setting_at(@first, first_at, other), setting_at(@second, second_at, other))
-        } else {
-          (old @patch).get(other)
-        },
+        if keys[..at].has(other) { now.setting(other) } else { was.setting(other) },
       )
     }
 
-    setting = @rule.setting(setting_at(@first, first_at, key), setting_at(@second, second_at, key))
+    if now.shares_setting(was, key) { continue }
+    setting = now.setting(key)
     if setting != @patch.get(key) { @made = none }
     if setting is some(new) { @patch[key] = new } else { @patch.swap_remove(key) }
   }
+
+  @overlap = now
 }
 
-fn setting_at<T, K: Key, V: Copy + Owned>(steps: [Step<T, K, V>], at: Int, key: K) -> Setting<V>? {
+fn setting_at<T, K: Key, V>(steps: [Step<T, K, V>], at: Int, key: K) -> Setting<read V>? {
   match try steps.get(at) {
-    :retain(_, patch) => try patch.get(key)
+    :retain(_, patch) => if try patch.get(key) is :set(value) { :set(value) } else { :clear }
     :insert(_, attributes) => :set(try attributes.get(key))
     :delete(_) => none
   }
 }
 
-fn keys_at<T, K: Key + Copy, V: Copy + Owned>(steps: [Step<T, K, V>], at: Int) -> List<K> {
+// The keys whose settings may differ between two steps.
+fn differing_keys<T, K: Key + Copy, V>(steps: [Step<T, K, V>], one: Int, other: Int) -> List<K> {
+  claim every key: K {
+    result.has(key) or identical(setting_at(steps, one, key), setting_at(steps, other, key))
+  }
+
+  if one == other { [] } else { keys_at(steps, one) + keys_at(steps, other) }
+}
+
+fn keys_at<T, K: Key + Copy, V>(steps: [Step<T, K, V>], at: Int) -> List<K> {
   claim every key: K { result.has(key) == (setting_at(steps, at, key) is not none) }
 
   match steps.get(at) {
@@ -175,6 +202,10 @@ fn values_set_by<K: Key + Copy, V: Copy>(patch: Patch<K, V>) -> Attributes<K, V>
   }
 
   attributes
+}
+
+spec fn Blend.is_for(self, rule: Rule, first: [Step<T, K, V>], second: [Step<T, K, V>]) -> Bool {
+  @overlap.rule == rule and identical(@overlap.first, first) and identical(@overlap.second, second)
 }
 
 // Whether `made` tells the truth about the change that has these steps.

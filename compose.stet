@@ -21,11 +21,13 @@ pub fn Changeset.compose(self, next: Changeset<T, K, V>) -> Changeset<T, K, V>
   // Both readers stay at the same place in the sequence that lies between the two changes.
   var first = Reader { steps: @steps }, second = Reader { steps: next.steps }
   var both = Changeset<T, K, V>.new()
-  var patches = Blend { rule: :in_turn, first: @steps, second: next.steps }
-  var values = Blend { rule: :applied, first: @steps, second: next.steps }
+  var patches = Blend(:in_turn, @steps, next.steps)
+  var values = Blend(:applied, @steps, next.steps)
   loop {
     invariant first.produced() == second.consumed()
     invariant both.size_before == first.consumed() and both.size_after == second.produced()
+    invariant patches.is_for(:in_turn, @steps, next.steps)
+    invariant values.is_for(:applied, @steps, next.steps)
     invariant patches.describes(both.steps) and values.describes(both.steps)
     invariant composes(both.steps, @steps, next.steps, both.size_after)
     decreases first.steps.size - first.index + second.steps.size - second.index

@@ -28,10 +28,11 @@ pub fn Changeset.invert(self, original: Sequence<T, K, V>) -> Changeset<T, K, V>
   // Both readers stay at the same place in the original.
   var runs = Reader { steps: original.content.steps }, change = Reader { steps: @steps }
   var inverse = Changeset<T, K, V>.new()
-  var patches = Blend { rule: :undoing, first: original.content.steps, second: @steps }
+  var patches = Blend(:undoing, original.content.steps, @steps)
   loop {
     invariant runs.produced() == change.consumed()
     invariant inverse.size_before == change.produced() and inverse.size_after == change.consumed()
+    invariant patches.is_for(:undoing, original.content.steps, @steps)
     invariant patches.describes(inverse.steps)
     invariant restores(inverse.steps, @steps, original.content.steps, inverse.size_after)
     invariant undoes_no_more(inverse.steps, @steps, original.content.steps, inverse.size_after)

@@ -129,14 +129,12 @@ fn transform_pair<T: Copy + Owned, K: Key + Copy + Owned, V: Equal + Copy + Owne
   var new_winning = Changeset<T, K, V>.new(), new_losing = Changeset<T, K, V>.new()
 
   // The winner's settings all stand, so they're blended with nothing.
-  var winning_patches = Blend { rule: :in_turn, first: winning.steps, second: [] }
-  var losing_patches = Blend { rule: :uncontested, first: losing.steps, second: winning.steps }
+  var winning_patches = Blend(:in_turn, winning.steps, [])
+  var losing_patches = Blend(:uncontested, losing.steps, winning.steps)
   loop {
     invariant identical(winner.steps, winning.steps) and identical(loser.steps, losing.steps)
-    invariant winning_patches.rule == :in_turn and winning_patches.second.size == 0
-    invariant identical(winning_patches.first, winning.steps)
-    invariant losing_patches.rule == :uncontested and identical(losing_patches.first, losing.steps)
-    invariant identical(losing_patches.second, winning.steps)
+    invariant winning_patches.is_for(:in_turn, winning.steps, [])
+    invariant losing_patches.is_for(:uncontested, losing.steps, winning.steps)
     invariant winning_patches.describes(new_winning.steps)
     invariant losing_patches.describes(new_losing.steps)
     invariant winner.consumed() == loser.consumed()
