@@ -57,6 +57,33 @@ test "the winner's setting stands even if it equals the old value" {
   expect start.apply(theirs).apply(after.ours) == Swatches.of([1], shaded(name))
 }
 
+// README.md recommends this for floats whose sign of zero matters, or which may be NaN.
+type Gain { value: F64 }
+
+Gain is Equal {
+  fn equals(self, other: Self) -> Bool { @value.bits() == other.value.bits() }
+}
+
+fn gains(sequence: Sequence<Int, Label, Gain>) -> List<u64> {
+  sequence.runs().flat_map(run => run.elements.map(_ => run.attributes[:mood].value.bits()))
+}
+
+test "floats that are compared by their bits are merged and restored exactly" {
+  values = List.filled_by(3, _ => each(0.0, -0.0, 1.0, 0.0 / 0.0))
+  start = Sequence<Int, Label, Gain>()
+    .apply(Changeset.of(values.map(value => :insert([1], Map.of_pairs([(:mood, Gain { value })])))))
+  ours = Changeset<Int, Label, Gain>()
+    .retain(1, Map.of_pairs([(:mood, :set(Gain { value: -0.0 }))]))
+    .delete(1)
+    .retain(1)
+  theirs = Changeset<Int, Label, Gain>().delete(1).retain(2)
+  after = ours.transform(theirs, each(Side.all))
+
+  expect gains(start.apply(ours).apply(after.theirs)) == [values[2].bits()]
+  expect gains(start.apply(theirs).apply(after.ours)) == [values[2].bits()]
+  expect gains(start.apply(ours).apply(ours.invert(start))) == values.map(value => value.bits())
+}
+
 // The tests below put such values in place of the model's Bools. They turn each result back into
 // Bools too, so that they don't rely on `==` alone to judge it.
 trait StandIn: Equal + Copy + Owned {

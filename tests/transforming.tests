@@ -74,6 +74,17 @@ test "a merge is refused only if it really is too long" {
   expect adding.transform(replacing, winner).ours.size_after == 1 << 56
 }
 
+test "that holds when an insertion is what reaches the limit" {
+  adding = Edit().retain((1 << 56) - 2).insert(['x'])
+  winner = each(Side.all)
+  expect adding.transform(adding, winner).ours.size_after == 1 << 56
+  expect adding.transform(adding.insert(['y']), winner) fails TooLong {}
+  expect adding.insert(['y']).transform(adding.insert(['z']), winner) fails TooLong {}
+
+  full = Edit().retain((1 << 56) - 2).insert(chars("xy"))
+  expect full.transform(Edit().retain((1 << 56) - 2), winner).ours.size_after == 1 << 56
+}
+
 test "both orders give what the model expects" (start: List<Labels>, a: List<Move>, b: List<Move>) {
   cells = cells_with(start)
   winning = change_for(cells.size, a, 1)
