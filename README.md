@@ -54,8 +54,8 @@ Lengths that don't fit fail with `LengthMismatch`, a sequence of over 2^56 eleme
 ## Good to know
 - **Ties.** Where both sides insert at one place, the winner's elements come first. Where both set or clear one attribute of an element, the winner's setting stands. Everyone has to agree on who wins, so if Ann calls `ann.transform(bob, :ours)`, Bob calls `bob.transform(ann, :theirs)`.
 - **More than two people** need one agreed order of changes, such as a server gives. tests/server.tests has a small server and its clients.
-- **Comparisons** come from your types. Elements needn't have one, a key can be anything that a Map takes, and a value needs `==`, which its type can define with `is Equal`. Values that are `==` are treated as interchangeable, so a merge or an undo may leave either one, and "close enough" isn't a safe test. Attributes are Maps whose order can differ between two equal sequences, so sort the keys before you render or hash them.
-- **Time.** `compose` and `transform` make one pass over the steps and inserted elements of the two changes, however many elements those retain or delete. A step's attributes are handled once for each piece that the other change cuts it into. `apply` also copies the sequence, so to catch up on many changes, compose them first.
+- **Comparisons** come from your types. Elements needn't have one, a key can be anything that a Map takes, and a value needs `==`, which its type can define with `is Equal`. Values that are `==` are treated as interchangeable, so a merge or an undo may leave either one, and "close enough" isn't a safe test. That goes for 0.0 and -0.0 too, so if the sign of zero matters, or a value may be NaN, wrap the float in a type that compares its `bits()`. Attributes are Maps whose order can differ between two equal sequences, so sort the keys before you render or hash them.
+- **Time.** `compose`, `transform` and `invert` take time in proportion to the steps, inserted elements and attributes that they read and return, however many elements those retain or delete. A result can be much larger than its inputs: a step with m attributes that's cut into n pieces can become n steps with m each. So limit the attributes on a step from someone you don't trust. `apply` also copies the sequence, so to catch up on many changes, compose them first.
 
 ## What's proved
 **Merging**
@@ -91,6 +91,6 @@ The claims are on the functions, the laws that take several calls are in proved.
 
 ## What's only tested
 - **Values with their own `==`.** Merging, composing and undoing are compared with a plain model, for names that ignore case and for floats with NaNs and both zeros (tests/comparisons.tests).
-- **Time.** Doubling the changes multiplies the counted work of `compose` and `transform` by at most 2.2, for pairs of seven shapes (test/growth.stet). That leaves out many attributes on a step that's cut into many pieces, which isn't linear. test/large.stet runs changes of a million steps under a loose time limit.
+- **Time.** For every pair of 16 shapes of change, the counted work of `compose`, `transform` and `invert` stays in proportion to their inputs and results (test/proportion.stet). For pairs with few attributes or few steps, doubling the changes multiplies the work of the first two by at most 2.2 (test/growth.stet). test/large.stet runs changes of a million steps under a loose time limit.
 - That three clients converge under a server, and that a change survives being sent as JSON.
 - That a merge near 2^56 elements is accepted if it fits, and the numbers in a failure.
