@@ -101,8 +101,6 @@ proof fn merge_goes_on<T, K: Key, V>(
 
   claim is_merged(winning, after_winning, losing, after_losing, limit)
 
-  unfold is_merged(winning, was_after_winning, losing, was_after_losing, old_limit)
-  unfold is_merged(winning, after_winning, losing, after_losing, limit)
   prove every key: K {
     every index in 0..start {
       rank(winning, after_winning, losing, after_losing, index, key)
@@ -111,9 +109,6 @@ proof fn merge_goes_on<T, K: Key, V>(
   }
 
   prove lines_up(winning, after_winning, losing, after_losing, 0)
-  prove spares(after_winning, winning, losing, 0)
-  prove spares(after_losing, losing, winning, 0)
-  prove merges_in_order(winning, after_winning, losing, after_losing)
 }
 
 proof fn what_a_merge_does<T, K: Key, V>(
