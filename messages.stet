@@ -42,3 +42,10 @@ pub data IdTaken { revision: Int }
 IdTaken is Shown {
   fn text(self) -> Text { "another client with the same id made revision {@revision}" }
 }
+
+// An entry is for `revision`, where the one for `needed` has to come next.
+pub data OutOfOrder { revision: Int, needed: Int }
+
+OutOfOrder is Shown {
+  fn text(self) -> Text { "revision {@needed} has to come next, not {@revision}" }
+}

@@ -21,7 +21,29 @@ type Landed<T: Copy + Owned, K: Key + Copy + Owned, V: Equal + Copy + Owned> {
 // A server at revision 0.
 pub fn Server.new(take sequence: Sequence<T, K, V>) -> Server<T, K, V> { Server { sequence } }
 
+// A server that carries on where an earlier one stopped, given that one's first sequence and all
+// its entries, in order.
+pub fn Server.rebuild(take first: Sequence<T, K, V>, entries: [Entry<T, K, V>]) -> Server<T, K, V>
+    fails OutOfOrder | BadNumber | LengthMismatch | TooLong {
+  var server = Server { sequence: first }
+  for at, entry in entries {
+    Entry { revision, client, number, steps } = entry
+    if revision != at + 1 { fail OutOfOrder { revision, needed: at + 1 } }
+    next = server.next_number(client)
+    if number != next { fail BadNumber { number, next } }
+    server.land(client, Changeset.of(steps))
+  }
+
+  server
+}
+
 pub fn Server.revision(self) -> Size { @log.size }
+
+// Returns what a client at this revision has yet to get, in order.
+pub fn Server.entries_after(self, revision: Int) -> List<Entry<T, K, V>> fails UnknownRevision {
+  @check_revision(revision)
+  List.filled_by(@log.size - revision, offset => @entry_at(revision + offset))
+}
 
 // Transforms a submission past the entries after its revision, which win ties, applies it, and
 // returns its entry. A repeat changes nothing, and gets the same entry again.
@@ -41,10 +63,16 @@ pub fn Server.submit(edit self, submission: Submission<T, K, V>) -> Entry<T, K, 
   if earlier is some(at) { return @entry_at(at) }
 
   for later in @log[revision..] { change = change.transform(later.change, :theirs).ours }
+  @land(client, change)
+  @entry_at(@log.size - 1)
+}
+
+// Applies a client's next change, which is for the current sequence.
+fn Server.land(edit self, client: Str, take change: Changeset<T, K, V>) fails LengthMismatch {
   @sequence = @sequence.apply(change)
+  number = @next_number(client)
   @places.get_or_insert(client, []).push(@log.size)
   @log.push(Landed { client, number, change })
-  @entry_at(@log.size - 1)
 }
 
 fn Server.check_revision(self, revision: Int) fails UnknownRevision {

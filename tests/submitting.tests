@@ -1,6 +1,8 @@
 import changeset {
-  BadNumber, Entry, IdTaken, LengthMismatch, Server, Submission, TooLong, UnknownRevision,
+  BadNumber, Entry, IdTaken, LengthMismatch, OutOfOrder, Server, Submission, TooLong,
+  UnknownRevision,
 }
+import json { Json }
 import ./text { Edit, Style, chars, page, set, styled }
 
 type Host = Server<Char, Style, Text>
@@ -21,6 +23,12 @@ fn busy_server() -> Host {
   server
 }
 
+// A test that calls this runs with each.
+fn original_or_rebuilt() -> Host {
+  original = busy_server()
+  if each(false, true) { Host.rebuild(page("ab"), original.entries_after(0)) } else { original }
+}
+
 test "a submission is moved past the later entries, which win ties" {
   var server = Host(page("ab"))
   expect server.sequence == page("ab") and server.revision() == 0
@@ -35,7 +43,7 @@ test "a submission is moved past the later entries, which win ties" {
 }
 
 test "a repeat gets the same entry, even after its client's next submission" {
-  var server = busy_server()
+  var server = original_or_rebuilt()
   expect server.submit(ann_appends())
     == Entry { revision: 1, client: "ann", number: 1, steps: ann_appends().steps }
   expect server.submit(request("bob", 1, 0, Edit().delete(1).retain(1)))
@@ -43,8 +51,9 @@ test "a repeat gets the same entry, even after its client's next submission" {
   expect server.sequence == page("bcde") and server.revision() == 3
 }
 
+// This has the ticket's case 4.
 test "a refusal says why, and changes nothing" {
-  var server = busy_server()
+  var server = original_or_rebuilt()
   change = Edit().delete(1).retain(3)
   for revision in [4, -1, Int.max_value(), Int.min_value()] {
     expect server.submit(request("bob", each(1, 2), revision, change)) fails UnknownRevision {
@@ -70,4 +79,35 @@ test "a refusal says why, and changes nothing" {
   expect server.sequence == page("bcde") and server.revision() == 3
   expect server.submit(request("bob", 2, 3, change)).revision == 4
   expect server.sequence == page("cde")
+}
+
+test "the entries after a revision come in order" {
+  server = original_or_rebuilt()
+  all = server.entries_after(0)
+  expect all.map(entry => (entry.revision, entry.client, entry.number))
+    == [(1, "ann", 1), (2, "bob", 1), (3, "ann", 2)]
+  for revision in 0..=3 { expect server.entries_after(revision) == all[revision..] }
+  expect server.entries_after(4) fails UnknownRevision { revision: 4, latest: 3 }
+  expect server.entries_after(-1) fails UnknownRevision { revision: -1, latest: 3 }
+}
+
+test "a server isn't rebuilt from entries that no server could have made" {
+  [first, second, third] = busy_server().entries_after(0) else panic("it has three entries")
+  start = page("ab")
+  expect Host.rebuild(start, [first, third]) fails OutOfOrder { revision: 3, needed: 2 }
+  expect Host.rebuild(start, [first, first]) fails OutOfOrder { revision: 1, needed: 2 }
+  expect Host.rebuild(start, [first, Entry { ..second, client: "ann" }]) fails BadNumber {
+    number: 1,
+    next: 2,
+  }
+
+  expect Host.rebuild(start, [Entry { ..first, number: 2 }]) fails BadNumber { number: 2, next: 1 }
+  expect Host.rebuild(page("a"), [first]) fails LengthMismatch { expected: 2, actual: 1 }
+}
+
+data Traffic is Json { submission: Request, entries: List<Entry<Char, Style, Text>> }
+
+test "submissions and entries can be sent as JSON" {
+  traffic = Traffic { submission: ann_appends(), entries: busy_server().entries_after(0) }
+  expect json.decode<Traffic>(json.encode(traffic)) == traffic
 }
