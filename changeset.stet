@@ -5,7 +5,8 @@
 
 pub module
 
-part blend, compose, invert, meaning, messages, positions, reader, sequence, server, transform
+part blend, compose, invert, meaning, positions, reader, sequence, transform
+part client, messages, server
 part proofs/lemmas, proofs/merging
 
 // This package uses `require` and `claim never panics`, and not `proved require` or

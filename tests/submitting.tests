@@ -1,11 +1,9 @@
 import changeset {
-  BadNumber, Entry, IdTaken, LengthMismatch, OutOfOrder, Server, Submission, TooLong,
-  UnknownRevision,
+  BadNumber, Entry, IdTaken, LengthMismatch, OutOfOrder, Submission, TooLong, UnknownRevision,
 }
 import json { Json }
-import ./text { Edit, Style, chars, page, set, styled }
+import ./text { Edit, Host, Style, chars, page, set, styled }
 
-type Host = Server<Char, Style, Text>
 type Request = Submission<Char, Style, Text>
 
 fn request(client: Str, number: Int, revision: Int, change: Edit) -> Request {

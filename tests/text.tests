@@ -1,5 +1,5 @@
 // The types and shorthands of a small text editor, for tests that spell out their examples.
-import changeset { Attributes, Changeset, Patch, Sequence }
+import changeset { Attributes, Changeset, Client, Entry, Patch, Sequence, Server }
 
 pub type Style = bold | color
 pub type Page = Sequence<Char, Style, Text>
@@ -14,3 +14,31 @@ pub fn styled(style: Style, value: Str) -> Attributes<Style, Text> {
 
 pub fn set(style: Style, value: Str) -> Patch<Style, Text> { Map.of_pairs([(style, :set(value))]) }
 pub fn clear(style: Style) -> Patch<Style, Text> { Map.of_pairs([(style, :clear)]) }
+
+pub type Host = Server<Char, Style, Text>
+pub type Editor = Client<Char, Style, Text>
+
+// Has the server take a client's submission. The entry isn't delivered.
+pub fn send(edit client: Editor, edit server: Host) -> Entry<Char, Style, Text> {
+  server.submit(client.to_send() else panic("{client.id} has nothing to send"))
+}
+
+pub fn catch_up(edit client: Editor, server: Host) {
+  for entry in server.entries_after(client.revision) { _ = client.receive(entry) }
+}
+
+// Gets every message through.
+pub fn settle(edit server: Host, edit one: Editor, edit other: Editor) {
+  loop {
+    catch_up(edit one, server)
+    catch_up(edit other, server)
+    if one.is_confirmed() and other.is_confirmed() { return }
+    if not one.is_confirmed() { _ = send(edit one, edit server) }
+    if not other.is_confirmed() { _ = send(edit other, edit server) }
+  }
+}
+
+// A server with this text at revision 0, and then Ann and Bob.
+pub fn session(text: Str) -> (Host, Editor, Editor) {
+  (Host(page(text)), Editor("ann", page(text), 0), Editor("bob", page(text), 0))
+}
