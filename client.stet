@@ -17,6 +17,9 @@ pub type Client<T: Copy + Owned, K: Key + Copy + Owned, V: Equal + Copy + Owned>
   sent: Changeset<T, K, V>? = none,
   unsent: Changeset<T, K, V>? = none,
   next_number: Int = 1,
+
+  undos: History<T, K, V> = History {},
+  redos: History<T, K, V> = History {},
 }
 
 // `sequence` is the server's at `revision`. The id has to be one that no client of that server has
@@ -28,8 +31,33 @@ pub fn Client.new(id: Str, take sequence: Sequence<T, K, V>, revision: Size) -> 
 // Whether the server is known to have all of this client's edits.
 pub fn Client.is_confirmed(self) -> Bool { @sent is none and @unsent is none }
 
-// Makes an edit of this client's own.
+// Makes an edit of this client's own, which is one undo step.
 pub fn Client.apply(edit self, change: Changeset<T, K, V>) fails LengthMismatch {
+  inverse = change.invert(@sequence)
+  @make(change)
+  @undos.push(inverse)
+  @redos = History {}
+}
+
+// Reverses this client's latest step that others have left something of, and returns the change as
+// it was applied. It's none if there's nothing to undo.
+pub fn Client.undo(edit self) -> Changeset<T, K, V>? {
+  (change, inverse) = try @undos.pop_live(@sequence)
+  @make(change) catch _ { panic("a history ends at its sequence") }
+  @redos.push(inverse)
+  change
+}
+
+// Reverses the latest undo in the same way. It's none if there's nothing to redo.
+pub fn Client.redo(edit self) -> Changeset<T, K, V>? {
+  (change, inverse) = try @redos.pop_live(@sequence)
+  @make(change) catch _ { panic("a history ends at its sequence") }
+  @undos.push(inverse)
+  change
+}
+
+// Applies an edit, an undo or a redo, and keeps it for sending.
+fn Client.make(edit self, change: Changeset<T, K, V>) fails LengthMismatch {
   @sequence = @sequence.apply(change)
   @unsent = if @unsent is some(earlier) { earlier.compose(change) } else { change }
 }
@@ -72,6 +100,8 @@ pub fn Client.receive(edit self, entry: Entry<T, K, V>) -> Changeset<T, K, V>?
   (unsent, applied) = cross(@unsent, after_sent)
   @sequence = @sequence.apply(applied)
   (@sent, @unsent, @revision) = (sent, unsent, needed)
+  @undos.note(applied)
+  @redos.note(applied)
   applied
 }
 

@@ -1,0 +1,55 @@
+part of changeset
+
+// A client's undo steps or its redo steps, oldest first.
+//
+// Other people's changes are only noted as they arrive, and a step is transformed past them when
+// it's taken. So an entry takes no longer for a long history.
+type History<T: Copy + Owned, K: Key + Copy + Owned, V: Equal + Copy + Owned> {
+  steps: List<Reversal<T, K, V>> = [],
+}
+
+// `change` reverses a step, and `since` is what others did from then until the next step. Those are
+// kept apart, since composing them would move some of their insertions across the step's.
+type Reversal<T: Copy + Owned, K: Key + Copy + Owned, V: Equal + Copy + Owned> {
+  change: Changeset<T, K, V>,
+  since: List<Changeset<T, K, V>> = [],
+}
+
+fn History.push(edit self, take change: Changeset<T, K, V>) { @steps.push(Reversal { change }) }
+
+// Notes someone else's change, as it was applied to the client's sequence.
+fn History.note(edit self, theirs: Changeset<T, K, V>) {
+  if edit @steps.last() is some(latest) { latest.since.push(theirs) }
+}
+
+// Removes the latest step, and returns the change that reverses it in the client's sequence.
+fn History.pop(edit self) -> Changeset<T, K, V>? {
+  var latest = try @steps.pop()
+  for edit theirs in latest.since {
+    after = latest.change.transform(theirs, :theirs) catch _ {
+      panic("a history's changes fit each other, and their elements are all in memory")
+    }
+
+    (latest.change, theirs) = (after.ours, after.theirs)
+  }
+
+  // Their changes now read as if this step had never been made, so they follow the one before.
+  if edit @steps.last() is some(earlier) { earlier.since.append(take latest.since) }
+  latest.change
+}
+
+// Pops steps until one would change the sequence, and returns that change and its inverse.
+fn History.pop_live(
+  edit self,
+  sequence: Sequence<T, K, V>,
+) -> (Changeset<T, K, V>, Changeset<T, K, V>)? {
+  loop {
+    change = try @pop()
+    if change.only_retains() { continue }
+    return (change, change.invert(sequence) catch _ { panic("a history ends at its sequence") })
+  }
+}
+
+fn Changeset.only_retains(self) -> Bool {
+  @steps.all(step => step is :retain(_, patch) and patch.is_empty())
+}
