@@ -20,6 +20,9 @@ pub type Client<T: Copy + Owned, K: Key + Copy + Owned, V: Equal + Copy + Owned>
 
   undos: History<T, K, V> = History {},
   redos: History<T, K, V> = History {},
+
+  // Whether there has been an edit since the last undo or redo.
+  may_join: Bool = false,
 }
 
 // `sequence` is the server's at `revision`. The id has to be one that no client of that server has
@@ -31,12 +34,16 @@ pub fn Client.new(id: Str, take sequence: Sequence<T, K, V>, revision: Size) -> 
 // Whether the server is known to have all of this client's edits.
 pub fn Client.is_confirmed(self) -> Bool { @sent is none and @unsent is none }
 
-// Makes an edit of this client's own, which is one undo step.
-pub fn Client.apply(edit self, change: Changeset<T, K, V>) fails LengthMismatch {
-  inverse = change.invert(@sequence)
+// Makes an edit of this client's own. It's a new undo step, unless it asks to `join` the step
+// before, which it can't do just after an undo or a redo.
+pub fn Client.apply(edit self, change: Changeset<T, K, V>, join: Bool = false)
+    fails LengthMismatch {
+  var inverse = change.invert(@sequence)
   @make(change)
+  if join and @may_join and @undos.pop() is some(earlier) { inverse = inverse.compose(earlier) }
   @undos.push(inverse)
   @redos = History {}
+  @may_join = true
 }
 
 // Reverses this client's latest step that others have left something of, and returns the change as
@@ -45,6 +52,7 @@ pub fn Client.undo(edit self) -> Changeset<T, K, V>? {
   (change, inverse) = try @undos.pop_live(@sequence)
   @make(change) catch _ { panic("a history ends at its sequence") }
   @redos.push(inverse)
+  @may_join = false
   change
 }
 
@@ -53,6 +61,7 @@ pub fn Client.redo(edit self) -> Changeset<T, K, V>? {
   (change, inverse) = try @redos.pop_live(@sequence)
   @make(change) catch _ { panic("a history ends at its sequence") }
   @undos.push(inverse)
+  @may_join = false
   change
 }
 

@@ -46,8 +46,23 @@ fn History.pop_live(
   loop {
     change = try @pop()
     if change.only_retains() { continue }
-    return (change, change.invert(sequence) catch _ { panic("a history ends at its sequence") })
+    (effect, inverse) = effect_and_inverse(change, sequence) catch _ {
+      panic("a history ends at its sequence")
+    }
+
+    if not effect.only_retains() { return (effect, inverse) }
   }
+}
+
+// Joined edits may set an attribute and then set it back. Their undo mustn't set it at all, or it
+// could win a tie against someone else's setting. An inverse leaves out what alters nothing, and so
+// does the inverse of that.
+fn effect_and_inverse<T: Copy + Owned, K: Key + Copy + Owned, V: Equal + Copy + Owned>(
+  change: Changeset<T, K, V>,
+  sequence: Sequence<T, K, V>,
+) -> (Changeset<T, K, V>, Changeset<T, K, V>) fails LengthMismatch {
+  inverse = change.invert(sequence)
+  (inverse.invert(sequence.apply(change)), inverse)
 }
 
 fn Changeset.only_retains(self) -> Bool {
