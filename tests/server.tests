@@ -1,14 +1,18 @@
 // Three people edit at once, over a network that loses, repeats, delays and reorders messages.
-import changeset { Client, Entry, OutOfOrder, Server, Submission }
+// Each undo and redo is judged as it's made.
+import changeset { Client, Entry, OutOfOrder, Sequence, Server, Submission }
 import random
 import ./model { Label, Move, cells_of, cells_with, change_for, sequence_of }
+import ./undo_model { Cause, Direction, Marks, Stacks }
 
+type Shared = Sequence<Int, Label, Bool>
 type Person = ann | bob | cyd
 
 // A number picks one of all the messages that were ever sent, counting back from the latest. So a
 // message may arrive late, many times or never.
 type Event =
-  | edits(Person, List<Move>)
+  | edits(Person, List<Move>, Bool)
+  | reverses(Person, Direction)
   | sends(Person)
   | reaches_server(u8)
   | hears(Person, u8)
@@ -18,18 +22,19 @@ type Event =
 type Group {
   server: Server<Int, Label, Bool>,
   clients: List<Client<Int, Label, Bool>>,
+  stacks: List<Stacks> = List.filled(3, Stacks {}),
+  marks: List<Marks> = List.filled(3, Marks(3)),
   submissions: List<Submission<Int, Label, Bool>> = [],
   replies: List<Entry<Int, Label, Bool>> = [],
 
-  // The elements that anyone has inserted, and those that anyone has deleted.
+  // The elements that anyone has inserted, has deleted, and has brought back.
   inserted: Set<Int> = Set.of([0, 1, 2]),
   deleted: Set<Int> = Set(),
+  restored: Set<Int> = Set(),
   edit_count: Int = 0,
 }
 
-fn start() -> changeset.Sequence<Int, Label, Bool> {
-  sequence_of(cells_with([Map(), Map(), Map()]))
-}
+fn start() -> Shared { sequence_of(cells_with([Map(), Map(), Map()])) }
 
 fn Group.new() -> Group {
   Group { server: Server(start()), clients: Person.all.map(who => Client(who.name, start(), 0)) }
@@ -37,15 +42,8 @@ fn Group.new() -> Group {
 
 fn Group.play(edit self, event: Event) {
   match event {
-    :edits(person, moves) => {
-      edit client = @clients[Int(person)]
-      before = Set.of(client.sequence.elements())
-      @edit_count += 1
-      client.apply(change_for(client.sequence.size(), moves, @edit_count))
-      after = Set.of(client.sequence.elements())
-      @inserted.add_all(after.difference(before))
-      @deleted.add_all(before.difference(after))
-    }
+    :edits(person, moves, join) => @make(person, moves, join)
+    :reverses(person, direction) => @take_back(person, direction)
     :sends(person) => if @clients[Int(person)].to_send() is some(sent) { @submissions.push(sent) }
     :reaches_server(back) => if pick(@submissions, back) is some(submission) {
       @replies.push(@server.submit(submission))
@@ -57,6 +55,40 @@ fn Group.play(edit self, event: Event) {
     }
     :restarts => @server = Server.rebuild(start(), @server.entries_after(0))
   }
+}
+
+fn Group.make(edit self, person: Person, moves: [Move], join: Bool) {
+  edit client = @clients[Int(person)]
+  before = client.sequence
+  @edit_count += 1
+  change = change_for(before.size(), moves, @edit_count)
+  client.apply(change, join)
+  @stacks[Int(person)].edits(before, change, join)
+  @marks[Int(person)].follow(change, client.sequence, :my_edit)
+  @inserted.add_all(only_in(client.sequence, before))
+  @deleted.add_all(only_in(before, client.sequence))
+}
+
+fn Group.take_back(edit self, person: Person, direction: Direction) {
+  edit client = @clients[Int(person)]
+  before = client.sequence
+  applied = if direction == :undo { client.undo() } else { client.redo() }
+  expected = @stacks[Int(person)].reverses(before, direction)
+  expect (applied is none) == (expected is none) and client.sequence == (expected else before)
+
+  change = applied else return
+  expect model.apply(change.steps, cells_of(before)) == cells_of(client.sequence)
+  cause: Cause = if direction == :undo { :my_undo } else { :my_redo }
+  @marks[Int(person)].follow(change, client.sequence, cause)
+  for step in change.steps {
+    if step is :insert(ids, _) { @restored.extend(ids) }
+  }
+
+  @deleted.add_all(only_in(before, client.sequence))
+}
+
+fn only_in(one: Shared, other: Shared) -> Set<Int> {
+  Set.of(one.elements()).difference(Set.of(other.elements()))
 }
 
 fn pick<T: Copy>(messages: [T], back: u8) -> T? {
@@ -76,6 +108,10 @@ fn Group.deliver(edit self, person: Person, entry: Entry<Int, Label, Bool>) {
   expect (applied is not none) == (entry.revision > revision and entry.client != person.name)
   expect cells_of(client.sequence)
     == if applied is some(change) { model.apply(change.steps, cells) } else { cells }
+  if applied is some(change) {
+    @stacks[Int(person)].hears(change)
+    @marks[Int(person)].follow(change, client.sequence, :their_change)
+  }
 }
 
 fn Group.settle(edit self) {
@@ -98,8 +134,9 @@ fn check_session(events: [Event]) {
   expect entries.map(entry => (entry.client, entry.number)).sorted() == submitted.keys().sorted()
   for reply in group.replies { expect reply == entries[reply.revision - 1] }
 
-  expect group.server.sequence.elements().sorted()
-    == group.inserted.difference(group.deleted).keys().sorted()
+  // Apart from what was brought back, an element is there once, unless someone deleted it.
+  expect group.server.sequence.elements().filter(id => not group.restored.has(id)).sorted()
+    == group.inserted.difference(group.deleted).difference(group.restored).keys().sorted()
 }
 
 test "everyone ends up with the server's sequence, and each edit lands once" (events: List<Event>) {
@@ -107,17 +144,19 @@ test "everyone ends up with the server's sequence, and each edit lands once" (ev
 }
 
 // Generated lists are short, and seldom have a client with both sent and unsent edits.
-test "the same holds in a long session" (edits: [List<Move>; 8], seed: u64) {
+test "the same holds in a long session" (edits: [List<Move>; 8], has_undo: Bool, seed: u64) {
   var rng = random.new(seed)
   check_session(List.filled_by(200, _ => {
     person = Person.all[rng.below(3)]
-    match rng.below(20) {
-      0..=4 => :edits(person, edits[rng.below(8)].first_items(4))
+    match rng.below(if has_undo { 26 } else { 20 }) {
+      0..=4 => :edits(person, edits[rng.below(8)].first_items(4), rng.below(2) == 0)
       5..=8 => :sends(person)
       9..=12 => :reaches_server(u8(rng.below(4)))
       13..=14 => :hears(person, u8(rng.below(4)))
       15..=18 => :hears_next(person)
-      else => :restarts
+      19 => :restarts
+      20..=23 => :reverses(person, :undo)
+      else => :reverses(person, :redo)
     }
   }))
 }
