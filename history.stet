@@ -12,30 +12,51 @@ type History<T: Copy + Owned, K: Key + Copy + Owned, V: Equal + Copy + Owned> {
 // kept apart, since composing them would move some of their insertions across the step's.
 type Reversal<T: Copy + Owned, K: Key + Copy + Owned, V: Equal + Copy + Owned> {
   change: Changeset<T, K, V>,
-  since: List<Changeset<T, K, V>> = [],
+  since: Deque<Changeset<T, K, V>> = Deque(),
 }
 
 fn History.push(edit self, take change: Changeset<T, K, V>) { @steps.push(Reversal { change }) }
 
 // Notes someone else's change, as it was applied to the client's sequence.
 fn History.note(edit self, theirs: Changeset<T, K, V>) {
-  if edit @steps.last() is some(latest) { latest.since.push(theirs) }
+  if edit @steps.last() is some(latest) { latest.since.push_back(theirs) }
 }
 
-// Removes the latest step, and returns the change that reverses it in the client's sequence.
+// Removes the latest step, and returns the change that reverses it in the client's sequence. It's
+// none if there's no step, or others have wiped it out.
 fn History.pop(edit self) -> Changeset<T, K, V>? {
   var latest = try @steps.pop()
-  for edit theirs in latest.since {
-    after = latest.change.transform(theirs, :theirs) catch _ {
-      panic("a history's changes fit each other, and their elements are all in memory")
-    }
-
-    (latest.change, theirs) = (after.ours, after.theirs)
+  (change, passed) = latest.catch_up() catch _ {
+    panic("a history's changes fit each other, and their elements are all in memory")
   }
 
-  // Their changes now read as if this step had never been made, so they follow the one before.
-  if edit @steps.last() is some(earlier) { earlier.since.append(take latest.since) }
-  latest.change
+  // Their changes now read as if this step had never been made, so they follow the one before. The
+  // ones that weren't passed stay in place, so that dropping a step doesn't cost a visit to each.
+  if edit @steps.last() is some(earlier) {
+    for _ in passed { _ = latest.since.pop_front() }
+    for theirs in reverse passed {
+      if not theirs.only_retains() { latest.since.push_front(theirs) }
+    }
+
+    while earlier.since.pop_back() is some(theirs) { latest.since.push_front(theirs) }
+    earlier.since = take latest.since
+  }
+
+  if change.only_retains() { none } else { change }
+}
+
+// Transforms the change past the others', which win ties, and stops early if nothing is left of it.
+// It also returns those that it passed, as they apply after it.
+fn Reversal.catch_up(self) -> (Changeset<T, K, V>, List<Changeset<T, K, V>>)
+    fails LengthMismatch | TooLong {
+  var change = @change, passed = List<Changeset<T, K, V>>()
+  while passed.size < @since.size and not change.only_retains() {
+    after = change.transform(@since[passed.size], :theirs)
+    change = after.ours
+    passed.push(after.theirs)
+  }
+
+  (change, passed)
 }
 
 // Pops steps until one would change the sequence, and returns that change and its inverse.
@@ -43,15 +64,16 @@ fn History.pop_live(
   edit self,
   sequence: Sequence<T, K, V>,
 ) -> (Changeset<T, K, V>, Changeset<T, K, V>)? {
-  loop {
-    change = try @pop()
-    if change.only_retains() { continue }
+  while not @steps.is_empty() {
+    change = @pop() else continue
     (effect, inverse) = effect_and_inverse(change, sequence) catch _ {
       panic("a history ends at its sequence")
     }
 
     if not effect.only_retains() { return (effect, inverse) }
   }
+
+  none
 }
 
 // Joined edits may set an attribute and then set it back. Their undo mustn't set it at all, or it
