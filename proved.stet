@@ -1,6 +1,8 @@
 // The package's laws. Each is a function that makes the real calls, and is proved to return true.
 // This file has no "pub module" line, so the package's users can't import it.
-import ./changeset { Changeset, Sequence, Side, equal_by_sources, total_length }
+import ./changeset {
+  Changeset, Entry, Sequence, Server, Side, Submission, equal_by_sources, total_length,
+}
 
 pub type Page = Sequence<Char, Text, Int>
 pub type Edit = Changeset<Char, Text, Int>
@@ -105,4 +107,14 @@ pub fn a_sequence_reads_back(elements: [Char], attributes: Map<Text, Int>, index
 pub fn item_after_cursor(start: Page, change: Edit, cursor: Int) -> Char? {
   received = Edit.of(change.steps)
   start.apply(received).get(received.map_position(cursor, :right))?.element
+}
+
+pub fn entries_after_a_restart(
+  first: Page,
+  entries: [Entry<Char, Text, Int>],
+  submission: Submission<Char, Text, Int>,
+) -> List<Entry<Char, Text, Int>> {
+  var server = Server.rebuild(first, entries)
+  _ = server.submit(submission)
+  server.entries_after(submission.revision)
 }
