@@ -7,7 +7,7 @@ pub module
 
 part blend, compose, invert, meaning, positions, reader, sequence, transform
 part client, history, messages, server
-part proofs/lemmas, proofs/merging
+part proofs/crossing, proofs/lemmas, proofs/merging
 
 // This package uses `require` and `claim never panics`, and not `proved require` or
 // `must not panic`. Those would make each user's release prove the claims again for its own types,

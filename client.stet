@@ -24,6 +24,8 @@ pub type Client<T: Copy + Owned, K: Key + Copy + Owned, V: Equal + Copy + Owned>
   // Whether there has been an edit since the last undo or redo.
   may_join: Bool = false,
 }
+  claim (@submission is none) == (@sent is none)
+  claim if @unsent is some(unsent) { unsent.size_after == @sequence.size() }
 
 // `sequence` is the server's at `revision`. The id has to be one that no client of that server has
 // ever had, even the same person's before a restart.
@@ -38,10 +40,12 @@ pub fn Client.is_confirmed(self) -> Bool { @sent is none and @unsent is none }
 // before, which it can't do just after an undo or a redo.
 pub fn Client.apply(edit self, change: Changeset<T, K, V>, join: Bool = false)
     fails LengthMismatch {
-  var inverse = change.invert(@sequence)
+  claim fails == (change.size_before != (old @sequence).size())
+  claim if fails { identical(self, old self) } else { @has_made(old self, change) }
+
+  inverse = change.invert(@sequence)
   @make(change)
-  if join and @may_join and @undos.pop() is some(earlier) { inverse = inverse.compose(earlier) }
-  @undos.push(inverse)
+  if join and @may_join { @undos.join(inverse) } else { @undos.push(inverse) }
   @redos = History {}
   @may_join = true
 }
@@ -49,6 +53,12 @@ pub fn Client.apply(edit self, change: Changeset<T, K, V>, join: Bool = false)
 // Reverses this client's latest step that others have left something of, and returns the change as
 // it was applied. It's none if there's nothing to undo.
 pub fn Client.undo(edit self) -> Changeset<T, K, V>? {
+  claim if result is some(change) {
+    @has_made(old self, change)
+  } else {
+    identical(self, Client { ..old self, undos: @undos })
+  }
+
   (change, inverse) = try @undos.pop_live(@sequence)
   @make(change) catch _ { panic("a history ends at its sequence") }
   @redos.push(inverse)
@@ -58,6 +68,12 @@ pub fn Client.undo(edit self) -> Changeset<T, K, V>? {
 
 // Reverses the latest undo in the same way. It's none if there's nothing to redo.
 pub fn Client.redo(edit self) -> Changeset<T, K, V>? {
+  claim if result is some(change) {
+    @has_made(old self, change)
+  } else {
+    identical(self, Client { ..old self, redos: @redos })
+  }
+
   (change, inverse) = try @redos.pop_live(@sequence)
   @make(change) catch _ { panic("a history ends at its sequence") }
   @undos.push(inverse)
@@ -74,6 +90,22 @@ fn Client.make(edit self, change: Changeset<T, K, V>) fails LengthMismatch {
 // Returns all the unsent edits as one submission, and then the same one until its entry arrives.
 // It's none if every edit is confirmed.
 pub fn Client.to_send(edit self) -> Submission<T, K, V>? {
+  claim (result is none) == (old self).is_confirmed()
+  claim identical(result, @submission) and @keeps_step(old self)
+  claim if old @submission is not none {
+    identical(self, old self)
+  } else if result is some(new) {
+    @unsent is none
+      and @sent is some(sent)
+      and identical(new.steps, sent.steps)
+      and new.client == @id
+      and new.number == old @next_number
+      and new.revision == @revision
+      and @next_number == new.number + 1
+  } else {
+    true
+  }
+
   if @submission is none and @unsent.take() is some(change) {
     @submission = Submission {
       client: @id,
@@ -93,6 +125,32 @@ pub fn Client.to_send(edit self) -> Submission<T, K, V>? {
 // to this client's sequence. It returns none for the client's own, and for one that it has had.
 pub fn Client.receive(edit self, entry: Entry<T, K, V>) -> Changeset<T, K, V>?
     fails OutOfOrder | IdTaken | LengthMismatch | TooLong {
+  claim (fails OutOfOrder) == (entry.revision > old @revision + 1)
+  claim if entry.revision <= old @revision { succeeds and result is none }
+  claim if fails or entry.revision <= old @revision {
+    identical(self, old self)
+  } else {
+    @revision == entry.revision
+      and (result is none) == (entry.client == @id)
+      and identical(@submission, if entry.client == @id { none } else { old @submission })
+  }
+
+  claim if succeeds and result is some(applied) { @sequence.is_after(old @sequence, applied.steps) }
+
+  // It keeps in step with the server. For its own entry, that takes the server to have transformed
+  // the submission as the client did.
+  claim if succeeds and entry.revision > old @revision {
+    if entry.client != @id or (old @sent is some(sent) and same_sources(entry.steps, sent.steps)) {
+      every base: Sequence<T, K, V> {
+        every next: Sequence<T, K, V> {
+          if (old self).is_in_step(base) and next.is_after(base, entry.steps) { @is_in_step(next) }
+        }
+      }
+    }
+  }
+
+  claim never panics
+
   if entry.revision <= @revision { return none }
   needed = @revision + 1
   if entry.revision != needed { fail OutOfOrder { revision: entry.revision, needed } }
@@ -111,6 +169,7 @@ pub fn Client.receive(edit self, entry: Entry<T, K, V>) -> Changeset<T, K, V>?
   (@sent, @unsent, @revision) = (sent, unsent, needed)
   @undos.note(applied)
   @redos.note(applied)
+  proof crossing_keeps_step(old self, self, change, after_sent, applied)
   applied
 }
 
@@ -126,9 +185,68 @@ fn Client.awaits(self, number: Int, change: Changeset<T, K, V>) -> Bool {
 // entry wins ties.
 fn cross<T: Copy + Owned, K: Key + Copy + Owned, V: Equal + Copy + Owned>(
   own: Changeset<T, K, V>?,
-  take incoming: Changeset<T, K, V>,
+  incoming: Changeset<T, K, V>,
 ) -> (Changeset<T, K, V>?, Changeset<T, K, V>) fails LengthMismatch | TooLong {
+  claim if succeeds { crosses(own, result.1, incoming, result.0) }
+
   ours = own else return (none, incoming)
   after = ours.transform(incoming, :theirs)
   (after.ours, after.theirs)
+}
+
+// Whether this client's sequence is the server's `base`, after its sent and then its unsent edits.
+internal spec fn Client.is_in_step(self, base: Sequence<T, K, V>) -> Bool {
+  size_through(@unsent, size_through(@sent, base.size())) == @sequence.size() and every key: K {
+    every index in 0..@sequence.size() {
+      identical(
+        source(@sequence.content.steps, index, key),
+        @source_in(base, :retained(index, none), key),
+      )
+    }
+  }
+}
+
+// Follows an element of this client's sequence back through its edits, to the server's `base`.
+spec fn Client.source_in(
+  self,
+  base: Sequence<T, K, V>,
+  element: Source<T, V>,
+  key: K,
+) -> Source<T, V> {
+  element.through_any(@unsent, key).through_any(@sent, key).through(base.content.steps, key)
+}
+
+// The size that a change, if there is one, makes of this size. It's -1 if they don't fit.
+spec fn size_through<T: Copy + Owned, K: Key + Copy + Owned, V: Equal + Copy + Owned>(
+  change: Changeset<T, K, V>?,
+  size: Int,
+) -> Int {
+  if change is some(it) {
+    if it.size_before == size { it.size_after } else { -1 }
+  } else {
+    size
+  }
+}
+
+spec fn Source.through_any<T: Copy + Owned, V: Equal + Copy + Owned, K: Key + Copy + Owned>(
+  self,
+  earlier: Changeset<T, K, V>?,
+  key: K,
+) -> Source<T, V> {
+  if earlier is some(change) { @through(change.steps, key) } else { self }
+}
+
+// Whether this is in step with the server wherever `before` was.
+spec fn Client.keeps_step(self, before: Client<T, K, V>) -> Bool {
+  @revision == before.revision and every base: Sequence<T, K, V> {
+    if before.is_in_step(base) { @is_in_step(base) }
+  }
+}
+
+// Whether this is `before` with a change of its own applied, and waiting to be sent.
+spec fn Client.has_made(self, before: Client<T, K, V>, change: Changeset<T, K, V>) -> Bool {
+  @sequence.is_after(before.sequence, change.steps)
+    and @unsent is not none
+    and identical(@submission, before.submission)
+    and @keeps_step(before)
 }

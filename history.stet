@@ -17,6 +17,12 @@ type Reversal<T: Copy + Owned, K: Key + Copy + Owned, V: Equal + Copy + Owned> {
 
 fn History.push(edit self, take change: Changeset<T, K, V>) { @steps.push(Reversal { change }) }
 
+// Adds a change to the latest step, so that it's applied first when that step is reversed.
+fn History.join(edit self, change: Changeset<T, K, V>) {
+  earlier = @pop() else return @push(change)
+  @push(change.compose(earlier) catch _ { panic("a history's changes fit each other") })
+}
+
 // Notes someone else's change, as it was applied to the client's sequence.
 fn History.note(edit self, theirs: Changeset<T, K, V>) {
   if edit @steps.last() is some(latest) { latest.since.push_back(theirs) }

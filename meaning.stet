@@ -78,6 +78,13 @@ spec fn composes<T, K: Key, V>(
   }
 }
 
+// Whether this sequence is what these steps make of `before`.
+spec fn Sequence.is_after(self, before: Sequence<T, K, V>, steps: [Step<T, K, V>]) -> Bool {
+  consumed(steps) == before.size()
+    and produced(steps) == @size()
+    and composes(@content.steps, before.content.steps, steps, @size())
+}
+
 // Whether two steps can be neighbors in the normal form.
 spec fn may_follow<T, K: Key, V: Equal>(earlier: Step<T, K, V>, later: Step<T, K, V>) -> Bool {
   match (earlier, later) {

@@ -1,11 +1,12 @@
 // The package's laws. Each is a function that makes the real calls, and is proved to return true.
 // This file has no "pub module" line, so the package's users can't import it.
 import ./changeset {
-  Changeset, Entry, Sequence, Server, Side, Submission, equal_by_sources, total_length,
+  Changeset, Client, Entry, Sequence, Server, Side, Submission, equal_by_sources, total_length,
 }
 
 pub type Page = Sequence<Char, Text, Int>
 pub type Edit = Changeset<Char, Text, Int>
+pub type Editor = Client<Char, Text, Int>
 
 // Applying a composition gives what applying its parts in turn gives.
 pub fn composing_equals_applying_in_turn(start: Page, first: Edit, second: Edit) -> Bool {
@@ -103,6 +104,34 @@ pub fn a_sequence_reads_back(elements: [Char], attributes: Map<Text, Int>, index
   page.elements() == elements and page.get(index) is some(item) and item.attributes == attributes
 }
 
+// A new client is in step with the sequence that it starts from.
+pub fn a_client_starts_in_step(id: Str, base: Page, revision: Size) -> Editor {
+  claim result.is_in_step(base) and result.is_confirmed()
+
+  Editor(id, base, revision)
+}
+
+// Someone else's entry leaves it in step with what that entry makes of the server's sequence.
+pub fn an_entry_keeps_a_client_in_step(
+  edit client: Editor,
+  base: Page,
+  entry: Entry<Char, Text, Int>,
+) -> Page {
+  require entry.client != client.id, entry.revision > client.revision
+  claim if succeeds and (old client).is_in_step(base) { client.is_in_step(result) }
+
+  _ = client.receive(entry)
+  base.apply(Edit.of(entry.steps))
+}
+
+// With its edits all confirmed, a client that's in step has the server's sequence.
+pub proof fn a_confirmed_client_agrees(client: Editor, base: Page) {
+  require client.is_in_step(base), client.is_confirmed()
+  claim client.sequence == base
+
+  equal_by_sources(client.sequence, base)
+}
+
 // The laws don't make these calls, so this has their claims proved for the same types.
 pub fn item_after_cursor(start: Page, change: Edit, cursor: Int) -> Char? {
   received = Edit.of(change.steps)
@@ -117,4 +146,15 @@ pub fn entries_after_a_restart(
   var server = Server.rebuild(first, entries)
   _ = server.submit(submission)
   server.entries_after(submission.revision)
+}
+
+pub fn submission_after_editing(
+  edit client: Editor,
+  change: Edit,
+  join: Bool,
+) -> Submission<Char, Text, Int>? {
+  client.apply(change, join)
+  _ = client.undo()
+  _ = client.redo()
+  client.to_send()
 }

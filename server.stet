@@ -213,10 +213,5 @@ spec fn Server.has_entry(self, entry: Entry<T, K, V>) -> Bool {
 spec fn Server.is_one_entry_after(self, before: Server<T, K, V>) -> Bool {
   @log.size == before.log.size + 1
     and identical(@log[..before.log.size], before.log[..])
-    and composes(
-      @sequence.content.steps,
-      before.sequence.content.steps,
-      @log[before.log.size].change.steps,
-      @sequence.size(),
-    )
+    and @sequence.is_after(before.sequence, @log[before.log.size].change.steps)
 }
