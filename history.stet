@@ -31,6 +31,10 @@ fn History.note(edit self, theirs: Changeset<T, K, V>) {
 // Removes the latest step, and returns the change that reverses it in the client's sequence. It's
 // none if there's no step, or others have wiped it out.
 fn History.pop(edit self) -> Changeset<T, K, V>? {
+  claim if result is some(change) {
+    (old @steps).last() is some(step) and step.others_survive(change, step.since.size)
+  }
+
   var latest = try @steps.pop()
   (change, passed) = latest.catch_up() catch _ {
     panic("a history's changes fit each other, and their elements are all in memory")
@@ -55,8 +59,15 @@ fn History.pop(edit self) -> Changeset<T, K, V>? {
 // It also returns those that it passed, as they apply after it.
 fn Reversal.catch_up(self) -> (Changeset<T, K, V>, List<Changeset<T, K, V>>)
     fails LengthMismatch | TooLong {
+  claim if succeeds {
+    @others_survive(result.0, result.1.size)
+      and (result.1.size == @since.size or result.0.only_retains())
+  }
+
   var change = @change, passed = List<Changeset<T, K, V>>()
   while passed.size < @since.size and not change.only_retains() {
+    invariant passed.size <= @since.size and @others_survive(change, passed.size)
+
     after = change.transform(@since[passed.size], :theirs)
     change = after.ours
     passed.push(after.theirs)
@@ -95,4 +106,30 @@ fn effect_and_inverse<T: Copy + Owned, K: Key + Copy + Owned, V: Equal + Copy + 
 
 fn Changeset.only_retains(self) -> Bool {
   @steps.all(step => step is :retain(_, patch) and patch.is_empty())
+}
+
+// Where an element comes from, and what was done to it, in the first `count` changes of `since`.
+spec fn Reversal.source(self, count: Int, index: Int, key: K) -> Source<T, V> {
+  decreases count
+
+  if not 0 < count <= @since.size { return :retained(index, none) }
+  latest = source(@since[count - 1].steps, index, key)
+  :retained(origin, setting) = latest else return latest
+  @source(count - 1, origin, key).then(setting)
+}
+
+// Whether a change that follows those keeps all that they inserted, as it is, and overrides none of
+// their settings.
+spec fn Reversal.others_survive(self, change: Changeset<T, K, V>, count: Int) -> Bool {
+  every key: K {
+    (every index in 0..change.size_before {
+      retains(change.steps, index) or @source(count, index, key) is :retained(_, _)
+    })
+      and every index in 0..change.size_after {
+        if source(change.steps, index, key) is :retained(origin, some(setting)) {
+          @source(count, origin, key) is :retained(_, theirs)
+            and identical(theirs else setting, setting)
+        }
+      }
+  }
 }
