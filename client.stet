@@ -83,6 +83,8 @@ pub fn Client.redo(edit self) -> Changeset<T, K, V>? {
 
 // Applies an edit, an undo or a redo, and keeps it for sending.
 fn Client.make(edit self, change: Changeset<T, K, V>) fails LengthMismatch {
+  claim if succeeds { @has_made(old self, change) }
+
   @sequence = @sequence.apply(change)
   @unsent = if @unsent is some(earlier) { earlier.compose(change) } else { change }
 }
@@ -126,6 +128,20 @@ pub fn Client.to_send(edit self) -> Submission<T, K, V>? {
 pub fn Client.receive(edit self, entry: Entry<T, K, V>) -> Changeset<T, K, V>?
     fails OutOfOrder | IdTaken | LengthMismatch | TooLong {
   claim (fails OutOfOrder) == (entry.revision > old @revision + 1)
+  claim if fails LengthMismatch(_) {
+    every base: Sequence<T, K, V> {
+      if (old self).is_in_step(base) { consumed(entry.steps) != base.size() }
+    }
+  }
+
+  claim if fails IdTaken(_) {
+    entry.client == @id
+      and not (@submission?.number == entry.number
+        and @sent is some(sent)
+        and sent.size_before == consumed(entry.steps)
+        and sent.size_after == produced(entry.steps))
+  }
+
   claim if entry.revision <= old @revision { succeeds and result is none }
   claim if fails or entry.revision <= old @revision {
     identical(self, old self)
@@ -187,6 +203,7 @@ fn cross<T: Copy + Owned, K: Key + Copy + Owned, V: Equal + Copy + Owned>(
   own: Changeset<T, K, V>?,
   incoming: Changeset<T, K, V>,
 ) -> (Changeset<T, K, V>?, Changeset<T, K, V>) fails LengthMismatch | TooLong {
+  claim (fails LengthMismatch) == (size_through(own, incoming.size_before) < 0)
   claim if succeeds { crosses(own, result.1, incoming, result.0) }
 
   ours = own else return (none, incoming)

@@ -132,7 +132,7 @@ pub proof fn a_confirmed_client_agrees(client: Editor, base: Page) {
   equal_by_sources(client.sequence, base)
 }
 
-// The laws don't make these calls, so this has their claims proved for the same types.
+// The laws don't make the calls below, so these have their claims proved for the same types.
 pub fn item_after_cursor(start: Page, change: Edit, cursor: Int) -> Char? {
   received = Edit.of(change.steps)
   start.apply(received).get(received.map_position(cursor, :right))?.element
