@@ -1,6 +1,6 @@
 // A user supplies a comparison by giving a value's type its own `==`. The proofs don't reach such
 // types, where values can be `==` without being identical, so the laws are tested for them here.
-import changeset { Changeset, Patch, Sequence, Setting, Side, Step }
+import changeset { Changeset, Client, Patch, Sequence, Server, Setting, Side, Step }
 import ./model { Cell, Label, Labels, Move, cells_with, change_for, steps_for }
 
 type Shade { name: Text }
@@ -34,6 +34,17 @@ test "values can be floats, even one that doesn't equal itself" {
   restored = playlist.apply(change).apply(change.invert(playlist))
   expect restored.elements() == [1, 2]
   expect restored.runs().all(run => run.attributes["gain"].is_nan())
+}
+
+test "a group can edit elements that aren't comparable, with a value that doesn't equal itself" {
+  start = Sequence<Track, Text, F64>()
+  var server = Server(start), ann = Client("ann", start, 0)
+  gain = Map<Text, F64>.of_pairs([("gain", 0.0 / 0.0)])
+  ann.apply(Changeset<Track, Text, F64>().insert([Track { file: "a.ogg" }], gain))
+  _ = ann.receive(server.submit(ann.to_send() else panic("she has made an edit")))
+  expect ann.is_confirmed() and server.sequence.size() == 1
+  expect ann.undo() is not none and ann.sequence.size() == 0
+  expect ann.redo() is not none and ann.sequence.runs()[0].attributes["gain"].is_nan()
 }
 
 test "neighbors are joined if their values are equal by the type's own test" {
