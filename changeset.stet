@@ -1,7 +1,7 @@
 // Changesets for concurrent editing, over any type of element, attribute key and attribute value.
 //
 // A changeset is a walk along the whole of a sequence, which retains, inserts and deletes elements,
-// and sets or clears their attributes.
+// and sets or clears their attributes. A Server and its Clients let a group edit with them.
 
 pub module
 

@@ -1,0 +1,57 @@
+// Ann and Bob edit a playlist through a server. README.md shows this session.
+import changeset { Changeset, Client, Sequence, Server }
+
+type Label = rating | mood
+type Playlist = Sequence<Text, Label, Int>
+type Edit = Changeset<Text, Label, Int>
+type Host = Server<Text, Label, Int>
+type Editor = Client<Text, Label, Int>
+
+// This stands for your network. It's safe to do again whenever a message may have been lost.
+fn sync(edit client: Editor, edit server: Host) {
+  while client.to_send() is some(submission) {
+    _ = server.submit(submission)  // Save the entry that this returns before anyone is told of it.
+    catch_up(edit client, server)
+  }
+
+  catch_up(edit client, server)
+}
+
+fn catch_up(edit client: Editor, server: Host) {
+  for entry in server.entries_after(client.revision) {
+    _ = client.receive(entry)  // For someone else's entry, this returns the change to redraw.
+  }
+}
+
+fn show(playlist: Playlist) { Console.print(playlist.elements().join(", ")) }
+
+fn main() {
+  first = Playlist.of(["Intro", "Outro"])
+  var server = Host(first)
+
+  // Every client needs an id that has never been used, so a real app would make a random one.
+  var ann = Editor("ann-1", server.sequence, server.revision())
+  var bob = Editor("bob-1", server.sequence, server.revision())
+
+  // Ann adds two tracks as one undo step, while Bob adds one at the same place.
+  ann.apply(Edit().retain(1).insert(["Ember"]).retain(1))
+  ann.apply(Edit().retain(2).insert(["Tide"]).retain(1), join: true)
+  bob.apply(Edit().retain(1).insert(["Drift"]).retain(1))
+  sync(edit bob, edit server)
+
+  // Her submission lands, but its entry is lost. Sending it again doesn't add her tracks twice.
+  if ann.to_send() is some(submission) { _ = server.submit(submission) }
+  sync(edit ann, edit server)
+  show(ann.sequence)  // Intro, Drift, Ember, Tide, Outro
+
+  // The server restarts from its saved entries. Ann's undo takes back only her own work.
+  server = Host.rebuild(first, server.entries_after(0))
+  _ = ann.undo()
+  sync(edit ann, edit server)
+  sync(edit bob, edit server)
+  show(bob.sequence)  // Intro, Drift, Outro
+
+  _ = ann.redo()
+  sync(edit ann, edit server)
+  show(server.sequence)  // Intro, Drift, Ember, Tide, Outro
+}

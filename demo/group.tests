@@ -1,0 +1,12 @@
+import system { FakeLog, FakeStdout }
+
+test "the README's session prints what its comments say" {
+  var stdout = FakeStdout.new()
+  code = with Console = edit stdout, Log = FakeLog.new() { main() }
+  expect code == 0
+  expect stdout.out.utf8_lossy().lines() == [
+    "Intro, Drift, Ember, Tide, Outro",
+    "Intro, Drift, Outro",
+    "Intro, Drift, Ember, Tide, Outro",
+  ]
+}
