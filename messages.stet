@@ -27,6 +27,15 @@ UnknownRevision is Shown {
   }
 }
 
+// A call needs an entry after `revision`, and the server has forgotten those up to `oldest`.
+pub data Forgotten { revision: Int, oldest: Size }
+
+Forgotten is Shown {
+  fn text(self) -> Text {
+    "revision {@revision} is forgotten, as the oldest is {@oldest}"
+  }
+}
+
 // A submission's number is below 1, or skips past its client's `next`.
 pub data BadNumber { number: Int, next: Int }
 
