@@ -11,12 +11,12 @@ pub type Client<T: Copy + Owned, K: Key + Copy + Owned, V: Equal + Copy + Owned>
   // The revision of the last entry that it has had.
   pub readonly revision: Int,
 
-  // The submission that awaits its entry stays as it was first given out, while `sent` is its
-  // change as transformed past the entries that have come since.
-  submission: Submission<T, K, V>? = none,
+  // The change that awaits its entry, as transformed past the entries that have come since.
   sent: Changeset<T, K, V>? = none,
   unsent: Changeset<T, K, V>? = none,
-  next_number: Int = 1,
+
+  // The number of its latest submission.
+  number: Int = 0,
 
   undos: History<T, K, V> = History {},
   redos: History<T, K, V> = History {},
@@ -24,7 +24,6 @@ pub type Client<T: Copy + Owned, K: Key + Copy + Owned, V: Equal + Copy + Owned>
   // Whether there has been an edit since the last undo or redo.
   may_join: Bool = false,
 }
-  claim (@submission is none) == (@sent is none)
   claim if @unsent is some(unsent) { unsent.size_after == @sequence.size() }
 
 // `sequence` is the server's at `revision`. The id has to be one that no client of that server has
@@ -89,38 +88,34 @@ fn Client.make(edit self, change: Changeset<T, K, V>) fails LengthMismatch {
   @unsent = if @unsent is some(earlier) { earlier.compose(change) } else { change }
 }
 
-// Returns all the unsent edits as one submission, and then the same one until its entry arrives.
-// It's none if every edit is confirmed.
+// Returns all the unsent edits as one submission, and then the same edits under the same number
+// until its entry arrives. It's none if every edit is confirmed.
+//
+// It's always against this client's revision, since the server may forget the entries up to that.
 pub fn Client.to_send(edit self) -> Submission<T, K, V>? {
   claim (result is none) == (old self).is_confirmed()
-  claim identical(result, @submission) and @keeps_step(old self)
-  claim if old @submission is not none {
-    identical(self, old self)
-  } else if result is some(new) {
-    @unsent is none
-      and @sent is some(sent)
-      and identical(new.steps, sent.steps)
-      and new.client == @id
-      and new.number == old @next_number
-      and new.revision == @revision
-      and @next_number == new.number + 1
+  claim (result is none) == (@sent is none) and @keeps_step(old self)
+  claim if result is some(submission) {
+    @sent is some(sent)
+      and identical(submission.steps, sent.steps)
+      and submission.client == @id
+      and submission.number == @number
+      and submission.revision == @revision
+  }
+
+  claim if old @sent is none and result is not none {
+    @unsent is none and @number == old @number + 1
   } else {
-    true
+    identical(self, old self)
   }
 
-  if @submission is none and @unsent.take() is some(change) {
-    @submission = Submission {
-      client: @id,
-      number: @next_number,
-      revision: @revision,
-      steps: change.steps,
-    }
-
+  if @sent is none and @unsent.take() is some(change) {
     @sent = change
-    @next_number += 1
+    @number += 1
   }
 
-  @submission
+  sent = try @sent
+  Submission { client: @id, number: @number, revision: @revision, steps: sent.steps }
 }
 
 // Takes the server's next entry. If it's someone else's, this returns its change as it was applied
@@ -136,7 +131,7 @@ pub fn Client.receive(edit self, entry: Entry<T, K, V>) -> Changeset<T, K, V>?
 
   claim if fails IdTaken(_) {
     entry.client == @id
-      and not (@submission?.number == entry.number
+      and not (@number == entry.number
         and @sent is some(sent)
         and sent.size_before == consumed(entry.steps)
         and sent.size_after == produced(entry.steps))
@@ -148,7 +143,8 @@ pub fn Client.receive(edit self, entry: Entry<T, K, V>) -> Changeset<T, K, V>?
   } else {
     @revision == entry.revision
       and (result is none) == (entry.client == @id)
-      and identical(@submission, if entry.client == @id { none } else { old @submission })
+      and @number == old @number
+      and (@sent is none) == (entry.client == @id or old @sent is none)
   }
 
   claim if succeeds and result is some(applied) { @sequence.is_after(old @sequence, applied.steps) }
@@ -175,7 +171,7 @@ pub fn Client.receive(edit self, entry: Entry<T, K, V>) -> Changeset<T, K, V>?
   if entry.client == @id {
     // Taking another's entry for this client's own would lose an edit without a word.
     if not @awaits(entry.number, change) { fail IdTaken { revision: needed } }
-    (@submission, @sent, @revision) = (none, none, needed)
+    (@sent, @revision) = (none, needed)
     return none
   }
 
@@ -191,7 +187,7 @@ pub fn Client.receive(edit self, entry: Entry<T, K, V>) -> Changeset<T, K, V>?
 
 // Whether an entry with this number and change could be the one for this client's submission.
 fn Client.awaits(self, number: Int, change: Changeset<T, K, V>) -> Bool {
-  @submission?.number == number
+  @number == number
     and @sent is some(sent)
     and sent.size_before == change.size_before
     and sent.size_after == change.size_after
@@ -264,6 +260,7 @@ spec fn Client.keeps_step(self, before: Client<T, K, V>) -> Bool {
 spec fn Client.has_made(self, before: Client<T, K, V>, change: Changeset<T, K, V>) -> Bool {
   @sequence.is_after(before.sequence, change.steps)
     and @unsent is not none
-    and identical(@submission, before.submission)
+    and identical(@sent, before.sent)
+    and @number == before.number
     and @keeps_step(before)
 }

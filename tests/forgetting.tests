@@ -1,7 +1,7 @@
 import changeset {
   BadNumber, Entry, Forgotten, IdTaken, LengthMismatch, Submission, UnknownRevision,
 }
-import ./text { Edit, Editor, Host, Style, page, session, settle }
+import ./text { Edit, Editor, Host, Style, page, send, session, settle }
 
 type Saved = List<Entry<Char, Style, Text>>
 
@@ -119,4 +119,20 @@ test "a client's numbers outlast its entries" {
   expect server.submit(request("ann", each(1, 2), 3, 3)) fails IdTaken { revision: 3 }
   expect server.submit(request("ann", 3, 3, 4)) fails LengthMismatch { expected: 4, actual: 3 }
   expect server.submit(request("ann", 3, 3, 3)).revision == 4
+}
+
+test "a lost submission still lands once the entries that its client has had are forgotten" {
+  var (server, ann, bob) = session("ab")
+  ann.apply(Edit().retain(1).insert(['X']).retain(1))
+  delayed = ann.to_send() else panic("she has made an edit")
+  bob.apply(Edit().retain(1).insert(['Y']).retain(1))
+  entry = send(edit bob, edit server)
+  _ = ann.receive(entry)
+  _ = bob.receive(entry)
+  server.forget_up_to(min(ann.revision, bob.revision))
+  expect server.submit(delayed) fails Forgotten { revision: 0, oldest: 1 }
+
+  settle(edit server, edit ann, edit bob)
+  expect server.submit(delayed).revision == 2 and server.revision() == 2
+  for sequence in [server.sequence, ann.sequence, bob.sequence] { expect sequence == page("aYXb") }
 }

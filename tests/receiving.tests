@@ -55,13 +55,24 @@ test "cases 2 and 3: a lost entry is made up for, and a newcomer catches up" {
   expect cyd.sequence == page("bcde") and cyd.to_send() is none
 }
 
-test "a submission stays the same while other people's entries arrive" {
+test "a submission moves past other people's entries, and still gets the same entry" {
   var (server, ann, bob) = session("ab")
   ann.apply(between('X'))
-  submission = ann.to_send()
+  first = ann.to_send() else panic("she has made an edit")
+  ann.apply(Edit().delete(1).retain(2))
+  expect ann.to_send() == first
+
   bob.apply(between('Y'))
   _ = ann.receive(send(edit bob, edit server))
-  expect ann.to_send() == submission
+  steps = Edit().retain(2).insert(['X']).retain(1).steps
+  moved = Submission { client: "ann", number: 1, revision: 1, steps }
+  expect ann.to_send() == moved
+
+  for submission in each([first, moved], [moved, first]) {
+    expect server.submit(submission) == Entry { revision: 2, client: "ann", number: 1, steps }
+  }
+
+  expect server.sequence == page("aYXb")
 }
 
 test "a client can start from a later revision" {

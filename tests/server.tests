@@ -1,6 +1,6 @@
 // Three people edit at once, over a network that loses, repeats, delays and reorders messages.
-// Each undo and redo is judged as it's made.
-import changeset { Client, Entry, OutOfOrder, Sequence, Server, Submission }
+// The server forgets entries that they've all had. Each undo and redo is judged as it's made.
+import changeset { Client, Entry, Forgotten, OutOfOrder, Sequence, Server, Submission }
 import random
 import ./model { Label, Move, cells_of, cells_with, change_for, sequence_of }
 import ./undo_model { Cause, Direction, Marks, Stacks }
@@ -18,9 +18,15 @@ type Event =
   | hears(Person, u8)
   | hears_next(Person)
   | restarts
+  | forgets(u8)  // This counts back from the lowest of the clients' revisions.
 
 type Group {
   server: Server<Int, Label, Bool>,
+
+  // This one never forgets, and takes each submission as it was first sent.
+  archive: Server<Int, Label, Bool>,
+  oldest: Int = 0,
+
   clients: List<Client<Int, Label, Bool>>,
   stacks: List<Stacks> = List.filled(3, Stacks {}),
   marks: List<Marks> = List.filled(3, Marks(3)),
@@ -37,24 +43,54 @@ type Group {
 fn start() -> Shared { sequence_of(cells_with([Map(), Map(), Map()])) }
 
 fn Group.new() -> Group {
-  Group { server: Server(start()), clients: Person.all.map(who => Client(who.name, start(), 0)) }
+  clients = Person.all.map(who => Client(who.name, start(), 0))
+  Group { server: Server(start()), archive: Server(start()), clients }
 }
 
 fn Group.play(edit self, event: Event) {
   match event {
     :edits(person, moves, join) => @make(person, moves, join)
     :reverses(person, direction) => @take_back(person, direction)
-    :sends(person) => if @clients[Int(person)].to_send() is some(sent) { @submissions.push(sent) }
-    :reaches_server(back) => if pick(@submissions, back) is some(submission) {
-      @replies.push(@server.submit(submission))
+    :sends(person) => if @clients[Int(person)].to_send() is some(sent) {
+      // If it needed a forgotten entry, sending it again would never help.
+      expect sent.revision >= @oldest
+      @submissions.push(sent)
     }
+    :reaches_server(back) => if pick(@submissions, back) is some(submission) { @submit(submission) }
     :hears(person, back) => if pick(@replies, back) is some(entry) { @deliver(person, entry) }
     :hears_next(person) => {
       missed = @server.entries_after(@clients[Int(person)].revision)
       if missed.first() is some(entry) { @deliver(person, entry) }
     }
-    :restarts => @server = Server.rebuild(start(), @server.entries_after(0))
+    :restarts => (@server, @oldest) = (Server.rebuild(start(), @archive.entries_after(0)), 0)
+    :forgets(back) => {
+      lowest = @clients.map(client => client.revision).min() else panic("there are three")
+      revision = lowest - Int(back) % (lowest + 1)
+      @server.forget_up_to(revision)
+      @oldest = max(@oldest, revision)
+    }
   }
+
+  expect @server.sequence == @archive.sequence and @server.revision() == @archive.revision()
+  expect @server.oldest_revision() == @oldest
+  if event is :forgets(_) {
+    expect @server.entries_after(@oldest) == @archive.entries_after(@oldest)
+  }
+}
+
+fn Group.submit(edit self, submission: Submission<Int, Label, Bool>) {
+  key = (submission.client, submission.number)
+  is_kept = @archive.entries_after(@oldest).any(entry => (entry.client, entry.number) == key)
+  if submission.revision < @oldest and not is_kept {
+    expect @server.submit(submission) fails Forgotten { .. }
+    return
+  }
+
+  first = @submissions.first_where(each => (each.client, each.number) == key)
+    else panic("it has been sent")
+  reply = @server.submit(submission)
+  expect reply == @archive.submit(first)
+  @replies.push(reply)
 }
 
 fn Group.make(edit self, person: Person, moves: [Move], join: Bool) {
@@ -129,7 +165,8 @@ fn check_session(events: [Event]) {
   for client in group.clients { expect client.sequence == group.server.sequence }
 
   // Each submission has one entry, which is the only reply that it ever got.
-  entries = group.server.entries_after(0)
+  entries = group.archive.entries_after(0)
+  expect group.server.entries_after(group.oldest) == entries[group.oldest..]
   submitted = Set.of(group.submissions.map(each => (each.client, each.number)))
   expect entries.map(entry => (entry.client, entry.number)).sorted() == submitted.keys().sorted()
   for reply in group.replies { expect reply == entries[reply.revision - 1] }
@@ -148,14 +185,15 @@ test "the same holds in a long session" (edits: [List<Move>; 8], has_undo: Bool,
   var rng = random.new(seed)
   check_session(List.filled_by(200, _ => {
     person = Person.all[rng.below(3)]
-    match rng.below(if has_undo { 26 } else { 20 }) {
+    match rng.below(if has_undo { 28 } else { 22 }) {
       0..=4 => :edits(person, edits[rng.below(8)].first_items(4), rng.below(2) == 0)
       5..=8 => :sends(person)
       9..=12 => :reaches_server(u8(rng.below(4)))
       13..=14 => :hears(person, u8(rng.below(4)))
       15..=18 => :hears_next(person)
       19 => :restarts
-      20..=23 => :reverses(person, :undo)
+      20..=21 => :forgets(u8(rng.below(2)))
+      22..=25 => :reverses(person, :undo)
       else => :reverses(person, :redo)
     }
   }))
