@@ -41,6 +41,7 @@ fn check_session(start: Numbers, ours: Edit, theirs: Edit) {
   if timed("undo", () => ann.undo()) is none { fail error.other("there was nothing to undo") }
   _ = timed("redo", () => ann.redo())
   rebuilt = timed("rebuilding", () => Server.rebuild(start, server.entries_after(0)))
+  timed("forgetting", () => server.forget_up_to(server.revision()))
   if ann.sequence != rebuilt.sequence { fail error.other("Ann differs from the server") }
 }
 

@@ -19,6 +19,7 @@ const max_growth = 1.5
 pub type Job =
   | submitting     // New submissions and old repeats, after many entries from one client.
   | crowded        // The same, where those entries are each from a different client.
+  | forgetting     // Forgetting many entries, one at a time.
   | receiving      // Entries, for a client that has many undo steps.
   | after_wiping   // An undo, after someone deleted every step's element at once and typed on.
   | after_erasing  // An undo, after they deleted those one at a time from the end.
@@ -38,6 +39,12 @@ pub fn perform(job: Job, size: Size, does_job: Bool) {
         _ = server.submit(nth("0", first + at, server.revision() - 3))
         _ = server.submit(nth("0", 1, 0))
       }
+    }
+    :forgetting => {
+      var server = Host(Numbers.of([0]))
+      for at in 0..size { _ = server.submit(nth("0", at + 1, at)) }
+      if not does_job { return }
+      for revision in 1..=size { server.forget_up_to(revision) }
     }
     :receiving => {
       var client = Editor("ann", Numbers.of([0]), 0)
@@ -85,8 +92,8 @@ fn main() {
     units = sizes.map(size => {
       work = report.work([job.name, "{size}", "true"]) - report.work([job.name, "{size}", "false"])
 
-      // These undos drop every step, so their work is counted for each.
-      if job is :after_wiping | :after_erasing { work / size } else { work }
+      // These drop every entry or step, so their work is counted for each.
+      if job is :forgetting | :after_wiping | :after_erasing { work / size } else { work }
     })
 
     summary = "{job.name} takes {units} units of work"

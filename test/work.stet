@@ -1,16 +1,22 @@
 // A clock is too noisy to show how time grows, so the scripts beside this file have
-// `stet eval --cost` count the work of their calls.
+// `stet eval --cost` count the work of their calls, and their memory.
 import error
 import json { Json }
 
 // The parts of `stet eval --json` that are needed here.
 pub data Report is Json { lines: List<Line> }
 pub data Line { cases: List<Case> }
-pub data Case { choices: List<Text>, ending: Text, work: Int }
+pub data Case { choices: List<Text>, ending: Text, work: Int, peak_bytes: Int }
 
 // The work of the call for which `each` made these choices.
-pub fn Report.work(self, choices: List<Text>) -> Int {
-  case = @lines[0].cases.first_where(each => each.choices == choices and each.ending == "finished")
+pub fn Report.work(self, choices: List<Text>) -> Int { @case(0, choices).work }
+
+// The most heap that such a call held at once, on this line of those that were evaluated.
+pub fn Report.peak_bytes(self, line: Size, choices: List<Text>) -> Int {
+  @case(line, choices).peak_bytes
+}
+
+fn Report.case(self, line: Size, choices: List<Text>) -> Case {
+  @lines[line].cases.first_where(each => each.choices == choices and each.ending == "finished")
     else fail error.other("the call for {choices} didn't finish")
-  case.work
 }
