@@ -1,12 +1,14 @@
 // The package's laws. Each is a function that makes the real calls, and is proved to return true.
 // This file has no "pub module" line, so the package's users can't import it.
 import ./changeset {
-  Changeset, Client, Entry, Sequence, Server, Side, Submission, equal_by_sources, total_length,
+  Changeset, Client, Entry, Forgotten, Sequence, Server, Side, Submission, equal_by_sources,
+  total_length,
 }
 
 pub type Page = Sequence<Char, Text, Int>
 pub type Edit = Changeset<Char, Text, Int>
 pub type Editor = Client<Char, Text, Int>
+pub type Host = Server<Char, Text, Int>
 
 // Applying a composition gives what applying its parts in turn gives.
 pub fn composing_equals_applying_in_turn(start: Page, first: Edit, second: Edit) -> Bool {
@@ -130,6 +132,25 @@ pub proof fn a_confirmed_client_agrees(client: Editor, base: Page) {
   claim client.sequence == base
 
   equal_by_sources(client.sequence, base)
+}
+
+// A client that has had the entries that are forgotten is given just what it would have been.
+pub fn forgetting_spares_later_entries(edit server: Host, oldest: Size, revision: Size) -> Bool {
+  require max(oldest, server.oldest_revision()) <= revision <= server.revision()
+  claim succeeds and result
+
+  before = server.entries_after(revision)
+  server.forget_up_to(oldest)
+  server.entries_after(revision) == before
+}
+
+// Nor does what it sends need one of them, however long ago it made its edits.
+pub fn forgetting_strands_no_client(edit server: Host, edit client: Editor) {
+  require server.oldest_revision() <= client.revision
+  claim never fails Forgotten
+
+  server.forget_up_to(client.revision)
+  if client.to_send() is some(submission) { _ = server.submit(submission) }
 }
 
 // The laws don't make the calls below, so these have their claims proved for the same types.

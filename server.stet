@@ -31,6 +31,14 @@ pub type Server<T: Copy + Owned, K: Key + Copy + Owned, V: Equal + Copy + Owned>
     }
   }
 
+  // A client's submissions land in the order of their numbers.
+  claim every _, places in @places {
+    places.all.size <= @log.all.size and every later in 0..places.all.size {
+      every index in 0..later { places.all[index] < places.all[later] }
+    }
+  }
+
+  // A client's first kept place is its number 1's, or else that of a forgotten entry.
   claim every _, places in @places {
     places.start < places.all.size and (places.start == 0 or places.all[places.start] < @log.start)
   }
@@ -221,8 +229,7 @@ fn Server.next_number(self, client: Str) -> Int {
   if @places.get(client) is some(places) { places.size() + 1 } else { 1 }
 }
 
-// Where this submission is in the log. If it's forgotten, this is its client's latest forgotten
-// one.
+// Where this submission is in the log, or if it's forgotten, where its client's latest such was.
 fn Server.place_of(self, client: Str, number: Int) -> Size? {
   require number >= 1
 
