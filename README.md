@@ -61,23 +61,28 @@ Lengths that don't fit fail with `LengthMismatch`, a sequence of over 2^56 eleme
 A `Server` puts everyone's changes in one order, and each person has a `Client`. They do no networking. Your app carries each `Submission` to the server and each `Entry` to every client. Both are plain data that can go in a JSON message, and may be lost, repeated, delayed or reordered. This session is demo/group.stet.
 
 ```stet
-import local/changeset { Changeset, Client, Sequence, Server }
+import local/changeset { Changeset, Client, Entry, Sequence, Server }
 
 type Label = rating | mood
 type Playlist = Sequence<Text, Label, Int>
 type Edit = Changeset<Text, Label, Int>
 type Host = Server<Text, Label, Int>
 type Editor = Client<Text, Label, Int>
+type Saved = List<Entry<Text, Label, Int>>
 
 // This stands for your network. It's safe to do again whenever a message may have been lost.
-fn sync(edit client: Editor, edit server: Host) {
+fn sync(edit client: Editor, edit server: Host, edit saved: Saved) {
   while client.to_send() is some(submission) {
-    _ = server.submit(submission)  // Save the entry that this returns before anyone is told of it.
+    _ = server.submit(submission)
+    save(server, edit saved)
     catch_up(edit client, server)
   }
 
   catch_up(edit client, server)
 }
+
+// This stands for your disk. Save each entry before anyone is told of it.
+fn save(server: Host, edit saved: Saved) { saved.append(server.entries_after(saved.size)) }
 
 fn catch_up(edit client: Editor, server: Host) {
   for entry in server.entries_after(client.revision) {
@@ -89,7 +94,7 @@ fn show(playlist: Playlist) { Console.print(playlist.elements().join(", ")) }
 
 fn main() {
   first = Playlist.of(["Intro", "Outro"])
-  var server = Host(first)
+  var server = Host(first), saved = Saved()
 
   // Every client needs an id that has never been used, so a real app would make a random one.
   var ann = Editor("ann-1", server.sequence, server.revision())
@@ -99,22 +104,26 @@ fn main() {
   ann.apply(Edit().retain(1).insert(["Ember"]).retain(1))
   ann.apply(Edit().retain(2).insert(["Tide"]).retain(1), join: true)
   bob.apply(Edit().retain(1).insert(["Drift"]).retain(1))
-  sync(edit bob, edit server)
+  sync(edit bob, edit server, edit saved)
 
   // Her submission lands, but its entry is lost. Sending it again doesn't add her tracks twice.
   if ann.to_send() is some(submission) { _ = server.submit(submission) }
-  sync(edit ann, edit server)
+  sync(edit ann, edit server, edit saved)
   show(ann.sequence)  // Intro, Drift, Ember, Tide, Outro
 
-  // The server restarts from its saved entries. Ann's undo takes back only her own work.
-  server = Host.rebuild(first, server.entries_after(0))
+  // The server forgets the entries that every client has had. Bob has had only the first.
+  server.forget_up_to(min(ann.revision, bob.revision))
+  Console.print("{server.oldest_revision()} to {server.revision()}")  // 1 to 2
+
+  // It restarts from all the saved entries. Ann's undo takes back only her own work.
+  server = Host.rebuild(first, saved)
   _ = ann.undo()
-  sync(edit ann, edit server)
-  sync(edit bob, edit server)
+  sync(edit ann, edit server, edit saved)
+  sync(edit bob, edit server, edit saved)
   show(bob.sequence)  // Intro, Drift, Outro
 
   _ = ann.redo()
-  sync(edit ann, edit server)
+  sync(edit ann, edit server, edit saved)
   show(server.sequence)  // Intro, Drift, Ember, Tide, Outro
 }
 ```
@@ -123,13 +132,15 @@ fn main() {
 |-|-|
 | `Server(sequence)` | Starts at revision 0. |
 | `server.sequence`, `server.revision()` | Where it stands now. |
-| `server.submit(submission)` | Transforms it past the later entries, which win ties, applies it, and returns its entry. A repeat changes nothing, and gets the same entry. |
+| `server.submit(submission)` | Transforms it past the later entries, which win ties, applies it, and returns its entry. A repeat changes nothing, and gets the same entry if that's kept. |
 | `server.entries_after(revision)` | Returns what a client at that revision has missed. |
-| `Server.rebuild(first_sequence, entries)` | Makes a server that carries on from all of an earlier one's entries. |
+| `server.forget_up_to(revision)` | Forgets the entries up to and including a revision, and frees their memory. The sequence, the revision and later entries stay as they are. |
+| `server.oldest_revision()` | The lowest revision that it can give the entries after. It's 0 until it first forgets. |
+| `Server.rebuild(first_sequence, entries)` | Makes a server that carries on from all of an earlier one's entries, even those that were forgotten. It has them all until it's told to forget. |
 | `Client(id, sequence, revision)` | Starts from the server's sequence at that revision. The id is a Text. |
 | `client.id`, `.sequence`, `.revision`, `.is_confirmed()` | Its id, its own sequence, the last entry that it has had, and whether all its edits are confirmed. |
 | `client.apply(change, join)` | Makes an edit at once, as one undo step, and empties redo. With `join: true` it joins the step before, except just after an undo or a redo. |
-| `client.to_send()` | Returns all the unsent edits as one submission, and then the same one until it's confirmed. It's none if there's nothing to send. |
+| `client.to_send()` | Returns all the unsent edits as one submission, and then the same edits under the same number until they're confirmed. It's always against the client's revision, so call it again for each resend. It's none if there's nothing to send. |
 | `client.receive(entry)` | Applies someone else's entry, and returns the change as applied, for redrawing and for `map_position`. It returns none for its own entry, which confirms its submission, and for one that it has had. |
 | `client.undo()`, `client.redo()` | Reverses the latest step, or the latest undo, and returns the change as applied. Other people's later changes win ties. A step with nothing left to insert, delete or alter is dropped, and the result is none if no step is left. |
 
@@ -138,6 +149,7 @@ A refusal changes nothing.
 | Failure | Why |
 |-|-|
 | `UnknownRevision` | The server has had no such revision. |
+| `Forgotten` | The call needs an entry that's forgotten, and `oldest` is the server's oldest revision. A late copy of a submission can get this, and is safe to drop. It doesn't say whether that submission has landed, so never make its edits again. |
 | `BadNumber` | A submission's number is below 1, or skips one. In `rebuild`, an entry's number isn't its client's next. |
 | `IdTaken` | Two clients have used one id. The server got an old number that was made against its own entry's revision or later, or a client got an entry with its id that can't be its submission. |
 | `OutOfOrder` | An entry is too early, or out of place in `rebuild`. Its `needed` is the revision that has to come next, so ask for `entries_after(client.revision)`. |
@@ -147,7 +159,8 @@ A refusal changes nothing.
 - **What two people deleted at once comes back with each one's undo.** If both delete the "b" of "abc" and both undo, they get "abbc". An element comes back as a new one, with the attributes that its deleter last saw.
 - **Never reuse an id,** even for the same person after a restart. Reuse isn't always caught, and then an edit can be lost. The server takes a submission's id on trust, so check who sent it.
 - **Time.** A submission is transformed past the entries after its revision, and takes no longer for those before. Like every edit, entry and undo, it also copies the sequence, and `rebuild` does so for each entry. An undo transforms each step that it takes or drops past the changes that have arrived since.
-- **Memory.** The server keeps every entry. A client keeps all its undo steps, and the changes that have arrived since the oldest. To let those go, wait until it's confirmed, and start a new client from its sequence and revision.
+- **Forget only what's saved, and what every client has had,** including those that are offline or still joining. The server can't catch up a client from before its oldest revision. Give that client the entries that you've saved, or start a new one and lose any edits that haven't landed.
+- **Memory.** The server keeps each entry until it's told to forget it. It also keeps a small record of every id that has submitted, so that nothing lands twice. A client keeps all its undo steps, and the changes that have arrived since the oldest. To let those go, wait until it's confirmed, and start a new client from its sequence and revision.
 
 ## What's proved
 **Merging**
@@ -171,14 +184,16 @@ A refusal changes nothing.
 - A cursor passes no retained element, and ends up next to the nearest one on its anchor's side, or at that end if there's none.
 
 **The server**
-- No two entries have the same client and number. A repeat changes nothing, and gets the entry that's there. Any other submission that's accepted adds one entry, whose change is applied to the sequence.
-- `submit` refuses each submission that has an unknown revision, a skipped or impossible number, a taken id or the wrong length. It accepts any other, unless it fails with `TooLong`.
-- `entries_after` returns exactly the entries after a revision that the server has had. A rebuilt server has the entries that it was given.
+- No two entries have the same client and number, even if one is forgotten. A repeat changes nothing, and if it's accepted it gets the entry that's there. Any other submission that's accepted adds one entry, whose change is applied to the sequence.
+- `submit` refuses each submission that has an unknown revision, a skipped or impossible number, a taken id or the wrong length. Against a revision before the oldest, it accepts only a repeat whose entry is kept, and doesn't check its length. It accepts any other, unless it fails with `TooLong`.
+- `entries_after` returns exactly the entries after any revision from the oldest to the current one, and fails with `Forgotten` exactly when the revision is from 0 to just before the oldest. A rebuilt server has all the entries that it was given.
+- `forget_up_to` refuses exactly the unknown revisions. It raises the oldest revision to the one that it's given, or changes nothing if that's no higher. It never alters the sequence, the revision or an entry that's kept, and `submit` forgets nothing.
+- If the server has forgotten nothing after a client's revision, what `to_send` then gives isn't refused as `Forgotten`.
 
 **A client**
 - Its sequence is the server's at its revision, after its sent and then its unsent edits. It starts that way, and stays so through edits, undos, redos, sending and other people's entries. It stays so through its own entry too, provided that this has the change that the client worked out. That it does is only tested.
 - So, on that condition, a client whose edits are all confirmed has the server's sequence at its revision.
-- `to_send` gives all the unsent edits under the next number, and then the same submission until an entry with the client's id is accepted.
+- `to_send` gives all the unsent edits under the next number, and then its sent edits under that number, against its own revision, until an entry with the client's id is accepted.
 - `receive` ignores an entry that it has had, and fails with `OutOfOrder` exactly when one is too early. It fails with `LengthMismatch` only if the entry doesn't fit the server's sequence, and with `IdTaken` only if it has the client's id without its submission's number and lengths.
 - What `receive`, `undo` and `redo` return is what they did to the sequence.
 - When an undo or redo step is transformed past the changes that were noted for it, it keeps everything that they inserted and overrides none of their settings. Noting the right changes, and the rest of undo, are only tested.
@@ -187,7 +202,7 @@ A refusal changes nothing.
 - `apply`, `compose`, `invert` and `transform` fail with `LengthMismatch` exactly when the lengths don't fit. Only `transform` can fail otherwise, and only if the two results together have over 2^56 elements.
 - Building fails exactly when a length would be over 2^56, and `map_position` exactly when the cursor is outside the sequence.
 - A refusal by a server or a client changes nothing.
-- No call on a changeset or a sequence panics, short of running out of memory. Nor do the calls that take messages: `submit`, `entries_after`, `rebuild` and `receive`.
+- No call on a changeset or a sequence panics, short of running out of memory. Nor do the calls that take messages: `submit`, `entries_after`, `forget_up_to`, `rebuild` and `receive`.
 
 The claims are on the functions, the laws that take several calls are in proved.stet, and meaning.stet defines their terms. The server's and the client's own terms are at the ends of their files.
 
@@ -198,9 +213,10 @@ The claims are on the functions, the laws that take several calls are in proved.
 ## What's only tested
 - **Values with their own `==`.** Merging, composing and undoing are compared with a plain model, for names that ignore case and for floats with NaNs and both zeros (tests/comparisons.tests).
 - **Time.** For every pair of 16 shapes of change, the counted work of `compose`, `transform` and `invert` stays in proportion to their inputs and results (test/proportion.stet). For pairs with few attributes or few steps, doubling the changes multiplies the work of the first two by at most 2.2 (test/growth.stet). test/large.stet runs changes of a million steps under a loose time limit.
-- **A whole group.** Three clients edit, join, undo and redo while messages are lost, repeated and reordered, and the server is rebuilt. All end with the server's sequence, and each edit lands exactly once (tests/server.tests).
+- **A whole group.** Three clients edit, join, undo and redo while messages are lost, repeated and reordered, and the server forgets and is rebuilt. All end with the server's sequence, and each edit lands exactly once, with the entry that its first submission gets from a server that never forgets (tests/server.tests).
 - **Undo and redo.** In those sessions each one agrees with a plain model, no undo removes what someone else inserted, and neither overrides a setting of theirs (tests/undo_model.tests). That a client's `apply`, `to_send`, `undo` and `redo` never panic is only tested too.
-- **A session's length.** The counted work of a submission or an entry doesn't grow with what came before (test/sessions.stet).
-- That entries win ties, that `rebuild` accepts a server's own entries and carries on as before, and that a server or a client fails with `TooLong` only for a change that's too long.
+- **A session's length.** The counted work of a submission or an entry doesn't grow with what came before, and nor does that of forgetting an entry, on average (test/sessions.stet).
+- **Memory.** With five clients and 1,000 elements, a server that keeps its last ten entries peaks at the same 38 KB of heap over a million entries as over a thousand. One that forgets a backlog gives back its room (test/memory.stet).
+- That entries win ties, that `rebuild` accepts a server's own entries and carries on as before, and that a server or a client fails with `TooLong` only for a change that's too long. A server would also fail with it after 2^56 entries, which no test reaches.
 - That changes, submissions and entries survive being sent as JSON.
 - That a merge near 2^56 elements is accepted if it fits, and the numbers in a failure.

@@ -6,6 +6,7 @@ test "the README's session prints what its comments say" {
   expect code == 0
   expect stdout.out.utf8_lossy().lines() == [
     "Intro, Drift, Ember, Tide, Outro",
+    "1 to 2",
     "Intro, Drift, Outro",
     "Intro, Drift, Ember, Tide, Outro",
   ]
