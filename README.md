@@ -163,6 +163,8 @@ A refusal changes nothing.
 - **Memory.** The server keeps each entry until it's told to forget it. It also keeps a small record of every id that has submitted, so that nothing lands twice. A client keeps all its undo steps, and the changes that have arrived since the oldest. To let those go, wait until it's confirmed, and start a new client from its sequence and revision.
 
 ## What's proved
+For a group, the proofs cover the order of entries, the refusals, and each client's keeping in step with the server. **That a group loses nobody's edits is only tested.** No claim says that an entry has its submission's edits, or that a client's unconfirmed edits survive when an entry arrives.
+
 **Merging**
 - Two changes to one sequence, once transformed, give equal sequences in either order, whoever wins ties. That holds whether one side calls `transform` or each does.
 - The merge has what either side inserted and the old elements that neither deleted, and nothing else.
@@ -184,19 +186,22 @@ A refusal changes nothing.
 - A cursor passes no retained element, and ends up next to the nearest one on its anchor's side, or at that end if there's none.
 
 **The server**
-- No two entries have the same client and number, even if one is forgotten. A repeat changes nothing, and if it's accepted it gets the entry that's there. Any other submission that's accepted adds one entry, whose change is applied to the sequence.
-- `submit` refuses each submission that has an unknown revision, a skipped or impossible number, a taken id or the wrong length. Against a revision before the oldest, it accepts only a repeat whose entry is kept, and doesn't check its length. It accepts any other, unless it fails with `TooLong`.
-- `entries_after` returns exactly the entries after any revision from the oldest to the current one, and fails with `Forgotten` exactly when the revision is from 0 to just before the oldest. A rebuilt server has all the entries that it was given.
+- No submission lands twice, even if its entry is forgotten. A repeat, which has the same client and number, changes nothing. If it's accepted, it gets the entry that's already there.
+- Accepting a new submission adds one entry, and applies that entry's change to the sequence.
+- `submit` refuses an unknown revision, a skipped or impossible number, and the wrong length. It also refuses an old number that's made against its own entry's revision or later. That's the only reuse of an id that it catches.
+- Against a revision before the oldest, `submit` accepts only a repeat whose entry is kept, and doesn't check its length.
+- It refuses nothing else, except with `TooLong`.
+- `entries_after` returns exactly the entries after any revision from the oldest to the current one. It fails with `Forgotten` for an older one, and with `UnknownRevision` for one that the server never had.
+- A rebuilt server has all the entries that it was given. That it has the right sequence is only tested.
 - `forget_up_to` refuses exactly the unknown revisions. It raises the oldest revision to the one that it's given, or changes nothing if that's no higher. It never alters the sequence, the revision or an entry that's kept, and `submit` forgets nothing.
 - If the server has forgotten nothing after a client's revision, what `to_send` then gives isn't refused as `Forgotten`.
 
 **A client**
-- Its sequence is the server's at its revision, after its sent and then its unsent edits. It starts that way, and stays so through edits, undos, redos, sending and other people's entries. It stays so through its own entry too, provided that this has the change that the client worked out. That it does is only tested.
-- So, on that condition, a client whose edits are all confirmed has the server's sequence at its revision.
-- `to_send` gives all the unsent edits under the next number, and then its sent edits under that number, against its own revision, until an entry with the client's id is accepted.
+- A client keeps in step: its sequence is the server's at its revision, plus its own unconfirmed edits. So once those are all confirmed, it has the server's sequence at that revision. This assumes that the server transforms its submission just as the client did, which is only tested.
+- `to_send` gives all the unsent edits under the next number. It then gives the sent edits under that number, until the client gets its own entry. What it gives is always against the client's revision.
 - `receive` ignores an entry that it has had, and fails with `OutOfOrder` exactly when one is too early. It fails with `LengthMismatch` only if the entry doesn't fit the server's sequence, and with `IdTaken` only if it has the client's id without its submission's number and lengths.
-- What `receive`, `undo` and `redo` return is what they did to the sequence.
-- When an undo or redo step is transformed past the changes that were noted for it, it keeps everything that they inserted and overrides none of their settings. Noting the right changes, and the rest of undo, are only tested.
+- When `receive`, `undo` or `redo` returns a change, that's what it did to the sequence.
+- A client records other people's changes for its undo and redo. Transforming a step past those keeps all that they inserted, and overrides none of their settings. Recording the right changes, and the rest of undo, are only tested.
 
 **Refusals**
 - `apply`, `compose`, `invert` and `transform` fail with `LengthMismatch` exactly when the lengths don't fit. Only `transform` can fail otherwise, and only if the two results together have over 2^56 elements.
@@ -219,4 +224,4 @@ The claims are on the functions, the laws that take several calls are in proved.
 - **Memory.** With five clients and 1,000 elements, a server that keeps its last ten entries peaks at the same 38 KB of heap over a million entries as over a thousand. One that forgets a backlog gives back its room (test/memory.stet).
 - That entries win ties, that `rebuild` accepts a server's own entries and carries on as before, and that a server or a client fails with `TooLong` only for a change that's too long. A server would also fail with it after 2^56 entries, which no test reaches.
 - That changes, submissions and entries survive being sent as JSON.
-- That a merge near 2^56 elements is accepted if it fits, and the numbers in a failure.
+- That a merge near 2^56 elements is accepted if it fits, which failure `submit` gives for each fault, and the numbers in a failure.
