@@ -43,3 +43,31 @@ Two more gaps are already settled by the owner. A reused id can lose an edit, wh
 In a scratch copy I made two slips at once, and `stet prove proved.stet` still proved all 173 claims. README.md now says that both rules are only tested.
 - `submit` threw away each submission's edits, and landed an entry that changes nothing.
 - `receive` emptied the sequence whenever someone else's entry met an unconfirmed edit.
+
+## 2027-01-06, at 05b355d
+This second review looked where the first didn't. I found one new bug, also of time, and no wrong answer or panic. The code hasn't changed, so the two bugs above still stand. Times are from `stet build`, and those over a minute were taken side by side on four cores.
+
+### What I tried
+- 100,000 random sessions of four people, with late messages, joins and eager forgetting, judged without the project's models. Only Ann undoes, and at the end she undoes everything. None of her elements or settings stayed, nobody else's element was lost or doubled, and the first elements were in their order. Redoing it all gave back the same sequence.
+- The time of `compose`, `transform` and `invert` for 6,000 random pairs of shapes, with many attributes, a long value or a long key. Five were out of proportion, and all five were like bug 2 above.
+- The time of joined edits, of a large offline edit, and of building a change in a record's field.
+- Sessions with sequences as elements and as values, a recursive element, `Frozen` values, keys that are tuples, variants or empty, and empty or odd ids. That caller prints the same when it runs as JavaScript, and passes `stet release`.
+- Submissions in hand-written JSON, with negative and huge counts, empty steps and a repeated key.
+
+### Bugs
+**3. Joined edits take minutes once other people have made many edits.**
+- Input: Ann has 1,000 elements, and makes one edit. She then receives a million entries from Bob, which each set one attribute of the first element. She appends 6,000 characters one at a time, with `join: true` for all but the first. Each of her edits is confirmed before the next, and nothing else arrives while she types.
+- Right answer: a few milliseconds for the typing. It takes 35 ms without `join`, and 7 ms with it if she hadn't made that one early edit. Bob's entries all came before the step that she's joining, and README.md's "Time" gives no such cost for an edit.
+- What it did: took 230 s, which is 38 ms for each keystroke. On an idle machine, 1,000 characters took 23 s.
+- It's quadratic if the entries arrive as she works. After one early edit, Ann sets an attribute n times as one joined step, and Bob sets one between each two. That session took 0.9 s for n = 10,000, 3.5 s for 20,000 and 266 s for 150,000. Without `join`, or without the early edit, 150,000 takes about 1 s.
+
+**Another input for bug 2,** in which no insertion is cut up. `first` retains one element, and then inserts n whose colors alternate. `second` deletes that one element, and gives the other n one color of 100 * n bytes. `first.compose(second)` has two steps, and took 0.16 s for n = 5,000 and 6.4 s for 20,000. If `second` retains the element, 20,000 takes 5 ms.
+
+### For the owner to decide
+These follow the tickets, or README.md names them, but each could hurt a user.
+- **Deleting and undoing at once wipes out other people's work.** From "pay 10 now", Ann deletes everything and undoes that, before sending either. Meanwhile Bob makes "pay" blue and replaces "10" with "25", and his edit lands first. Settled, it's "pay 10 now25" with no color. It's settled that elements come back as new ones, but here Ann's edits cancel out, and Bob loses his deletion, his formatting and his insertion's place.
+- **A setting that I took back still beats someone else's.** From "a", Ann makes it red and undoes that, before sending either. Bob makes it blue, and hers lands first. Settled, it has no color, though nobody else ever saw her red.
+- **Insertions on the two sides of a deleted element can swap.** From "abc", Ann deletes "b", Bob inserts ")" after it, and Cyd inserts "(" before it. Landing in that order, they give "a)(c".
+- **One late submission can hold up a server for minutes.** Offline, Ann replaces every tenth of 200,000 characters, while Bob types 20,000. His entries took 2 s in all. Her one `submit` took 133 s, and her catching up 66 s more.
+- **A submission under my id can leave me different from the server without a word.** From "ab", Ann appends "X". Someone else first submits number 1 under her id, inserting "Y" at the start. Settled, the server has "Yab", and Ann has "abX" and is confirmed. It's settled that reuse needn't be caught, but README.md warns only that an edit can be lost.
+- **Building a change in a record's field is quadratic.** `@change = @change.retain(1).delete(1)` took 7.8 s for 20,000 calls, against 3 ms in a local variable. The compiler warns of the copy, but the package has no call that adds a step in place.
