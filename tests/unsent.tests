@@ -1,0 +1,79 @@
+// Steps that are undone, and undos that are redone, before they're given out for sending.
+import ./text { Edit, Editor, Host, Page, chars, clear, page, send, session, set, settle, styled }
+
+fn settles_on(expected: Page, edit server: Host, edit ann: Editor, edit bob: Editor) {
+  settle(edit server, edit ann, edit bob)
+  for sequence in [server.sequence, ann.sequence, bob.sequence] { expect sequence == expected }
+}
+
+test "case 1: a slip that's undone before it's sent spares someone else's work" {
+  var (server, ann, bob) = session("pay 10 now")
+  ann.apply(Edit().delete(10))
+  expect ann.undo() == Edit().insert(chars("pay 10 now"))
+  expect not ann.is_confirmed() and ann.to_send()?.steps == Edit().retain(10).steps
+
+  bob.apply(Edit().retain(3, set(:color, "blue")).retain(1).insert(chars("25")).delete(2).retain(4))
+  if each(false, true) { _ = send(edit bob, edit server) }
+  expected = page(" 25 now").apply(Edit().insert(chars("pay"), styled(:color, "blue")).retain(7))
+  settles_on(expected, edit server, edit ann, edit bob)
+  expect server.revision() == 2
+
+  _ = ann.redo()
+  settles_on(page("25"), edit server, edit ann, edit bob)
+}
+
+test "case 2: a setting that was taken back doesn't beat someone else's" {
+  var (server, ann, bob) = session("a")
+  ann.apply(Edit().retain(1, set(:color, "red")))
+  expect ann.undo() == Edit().retain(1, clear(:color))
+  bob.apply(Edit().retain(1, set(:color, "blue")))
+  settles_on(Page.of(['a'], styled(:color, "blue")), edit server, edit ann, edit bob)
+}
+
+test "case 2: a deletion that was taken back leaves someone else's undo" {
+  var (server, ann, bob) = session("")
+  bob.apply(Edit().insert(chars("secret")))
+  settle(edit server, edit ann, edit bob)
+  ann.apply(Edit().delete(6))
+  _ = ann.undo()
+  settle(edit server, edit ann, edit bob)
+  _ = bob.undo()
+  settles_on(page(""), edit server, edit ann, edit bob)
+}
+
+test "case 3: other unsent edits are kept, and resending or being confirmed makes no difference" {
+  var (server, ann, bob) = session("abc")
+  ann.apply(Edit().retain(3).insert(['d']))
+  _ = ann.to_send()
+  ann.apply(Edit().retain(4).insert(['e']))
+  ann.apply(Edit().delete(1).retain(4))
+  ann.apply(Edit().delete(1).retain(3))
+  _ = ann.to_send()
+  if each(false, true) { _ = ann.receive(send(edit ann, edit server)) }
+  for _ in 0..2 { _ = ann.undo() }
+  expect ann.sequence == page("abcde")
+
+  bob.apply(Edit().retain(1).delete(1).retain(1))
+  _ = send(edit bob, edit server)
+  settles_on(page("acde"), edit server, edit ann, edit bob)
+}
+
+test "case 4: an undo that's redone before it's sent brings nothing back" {
+  var (server, ann, bob) = session("ab")
+  ann.apply(Edit().retain(1).insert(['x']).retain(1))
+  settle(edit server, edit ann, edit bob)
+  expect ann.undo() == Edit().retain(1).delete(1).retain(1)
+  expect ann.redo() == Edit().retain(1).insert(['x']).retain(1)
+  bob.apply(Edit().retain(1).delete(1).retain(1))
+  settles_on(page("ab"), edit server, edit ann, edit bob)
+}
+
+test "case 5: after someone else's entry, or once it's given out, an undo is a new edit" {
+  var (server, ann, bob) = session("abc")
+  ann.apply(Edit().retain(1).delete(1).retain(1))
+  bob.apply(Edit().retain(1).delete(1).retain(1))
+  entry = send(edit bob, edit server)
+  if each(false, true) { _ = ann.receive(entry) } else { _ = ann.to_send() }
+  _ = ann.undo()
+  settles_on(page("abc"), edit server, edit ann, edit bob)
+}
