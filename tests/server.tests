@@ -1,8 +1,10 @@
 // Three people edit at once, over a network that loses, repeats, delays and reorders messages.
-// The server forgets entries that they've all had. Each undo and redo is judged as it's made.
+// The server forgets entries that they've all had. Each undo, redo and submission is judged as
+// it's made.
 import changeset { Client, Entry, Forgotten, OutOfOrder, Sequence, Server, Submission }
 import random
-import ./model { Label, Move, cells_of, cells_with, change_for, sequence_of }
+import ./model { Change, Label, Move, cells_of, cells_with, change_for, sequence_of }
+import ./outbox_model { Outbox }
 import ./undo_model { Cause, Direction, Marks, Stacks }
 
 type Shared = Sequence<Int, Label, Bool>
@@ -30,6 +32,7 @@ type Group {
   clients: List<Client<Int, Label, Bool>>,
   stacks: List<Stacks> = List.filled(3, Stacks {}),
   marks: List<Marks> = List.filled(3, Marks(3)),
+  outboxes: List<Outbox> = List.filled(3, Outbox {}),
   submissions: List<Submission<Int, Label, Bool>> = [],
   replies: List<Entry<Int, Label, Bool>> = [],
 
@@ -51,11 +54,7 @@ fn Group.play(edit self, event: Event) {
   match event {
     :edits(person, moves, join) => @make(person, moves, join)
     :reverses(person, direction) => @take_back(person, direction)
-    :sends(person) => if @clients[Int(person)].to_send() is some(sent) {
-      // If it needed a forgotten entry, sending it again would never help.
-      expect sent.revision >= @oldest
-      @submissions.push(sent)
-    }
+    :sends(person) => @send(person)
     :reaches_server(back) => if pick(@submissions, back) is some(submission) { @submit(submission) }
     :hears(person, back) => if pick(@replies, back) is some(entry) { @deliver(person, entry) }
     :hears_next(person) => {
@@ -76,6 +75,16 @@ fn Group.play(edit self, event: Event) {
   if event is :forgets(_) {
     expect @server.entries_after(@oldest) == @archive.entries_after(@oldest)
   }
+}
+
+fn Group.send(edit self, person: Person) {
+  submission = @clients[Int(person)].to_send()
+  expect submission?.steps == @outboxes[Int(person)].sends()?.steps
+  sent = submission else return
+
+  // If it needed a forgotten entry, sending it again would never help.
+  expect sent.revision >= @oldest
+  @submissions.push(sent)
 }
 
 fn Group.submit(edit self, submission: Submission<Int, Label, Bool>) {
@@ -99,7 +108,10 @@ fn Group.make(edit self, person: Person, moves: [Move], join: Bool) {
   @edit_count += 1
   change = change_for(before.size(), moves, @edit_count)
   client.apply(change, join)
-  @stacks[Int(person)].edits(before, change, join)
+  edit stacks = @stacks[Int(person)]
+  step_count = stacks.undos.size
+  stacks.edits(before, change, join)
+  @outboxes[Int(person)].edits(change, stacks.undos.size > step_count, stacks)
   @marks[Int(person)].follow(change, client.sequence, :my_edit)
   @inserted.add_all(only_in(client.sequence, before))
   @deleted.add_all(only_in(before, client.sequence))
@@ -114,6 +126,7 @@ fn Group.take_back(edit self, person: Person, direction: Direction) {
 
   change = applied else return
   expect model.apply(change.steps, cells_of(before)) == cells_of(client.sequence)
+  @outboxes[Int(person)].reverses(change, direction, @stacks[Int(person)])
   cause: Cause = if direction == :undo { :my_undo } else { :my_redo }
   @marks[Int(person)].follow(change, client.sequence, cause)
   for step in change.steps {
@@ -147,6 +160,9 @@ fn Group.deliver(edit self, person: Person, entry: Entry<Int, Label, Bool>) {
   if applied is some(change) {
     @stacks[Int(person)].hears(change)
     @marks[Int(person)].follow(change, client.sequence, :their_change)
+    @outboxes[Int(person)].hears(Change.of(entry.steps))
+  } else if entry.revision > revision {
+    @outboxes[Int(person)].sent = none
   }
 }
 
@@ -197,4 +213,45 @@ test "the same holds in a long session" (edits: [List<Move>; 8], has_undo: Bool,
       else => :reverses(person, :redo)
     }
   }))
+}
+
+// The harm, judged without the models: after any session, Ann makes some steps and undoes them, or
+// undoes some and redoes them. Every entry has to be just as if she had made an empty edit.
+test "steps that are taken back at once leave no trace" (
+  events: List<Event>,
+  slips: List<(List<Move>, Bool)>,
+) {
+  var group = Group()
+  for event in events { group.play(event) }
+  var calm = copy group
+  edit ann = group.clients[0]
+  var count = 0
+  if each(Direction.undo, :redo) == :undo {
+    for (moves, join) in slips {
+      // Each edit inserts something, so no step is dropped.
+      ann.apply(change_for(ann.sequence.size(), moves + [:add(1, Map())], -1), join and count > 0)
+      if not join or count == 0 { count += 1 }
+    }
+
+    for _ in 0..count { expect ann.undo() is not none }
+  } else {
+    while count < slips.size and ann.undo() is not none { count += 1 }
+    for _ in 0..count { expect ann.redo() is not none }
+  }
+
+  expect group.last_entries() == calm.last_entries()
+}
+
+// Has each client make an empty edit and send all that it has, with Ann last.
+fn Group.last_entries(edit self) -> List<Entry<Int, Label, Bool>> {
+  for at in reverse 0..@clients.size {
+    edit client = @clients[at]
+    client.apply(Change().retain(client.sequence.size()))
+    while client.to_send() is some(submission) {
+      _ = @archive.submit(submission)
+      for entry in @archive.entries_after(client.revision) { _ = client.receive(entry) }
+    }
+  }
+
+  @archive.entries_after(0)
 }
