@@ -1,6 +1,6 @@
 # Notes
 ## Open questions
-- **May a resent submission be against a later revision than the first time?** I took it that it may, though the ticket before said that a client gives "that same submission". Say Ann's submission against revision 0 is lost, and then everyone gets Bob's entry 1. The app may now forget entry 1, and the server could never take her submission as she first gave it, which breaks rule 7. So `to_send` gives the same edits under the same number, moved to the client's own revision, and they get the same entry. The alternative is for the app to also track the revision of each unconfirmed submission, and forget nothing after it.
+- **Does a step that undo drops count as undone?** Say Ann makes a red letter red again, and undoes before sending. That step alters nothing, so undo drops it and takes the one before. I took it that a dropped step isn't undone, so its setting is still sent, and can beat someone else's. But if the step before it vanishes by rule 13, the dropped one goes too, since its settings may rest on that step's. The alternative is for every unsent step that's dropped to vanish, even when undo says that there's nothing to undo.
 
 ## Rules that must always hold
 1. Two people who edit the same sequence at once end up with the same elements and attributes, whichever change each of them applies first.
@@ -15,6 +15,7 @@
 10. A submission takes no longer for the entries that came before its revision.
 11. A server that forgets as it goes needs no more memory after a million entries than after a thousand, for the same clients and a sequence of the same size.
 12. Forgetting never alters the sequence, or an entry that's kept.
+13. A step that I undo before any of it is sent, with nobody else's entry in between, leaves no trace on anyone's work.
 
 ## Other rules
 - Inserted elements have only the attributes that they're given. They don't inherit their neighbors', or get those that a concurrent change sets on the range around them.
@@ -25,6 +26,7 @@
 - A submission with an old number is still refused if its revision is unknown or its length doesn't fit, since a true repeat has neither fault. But the length at a revision before the oldest isn't known, so there a repeat whose entry is kept gets that entry whatever its length.
 - A skipped number or a taken id is refused as that, even against a revision before the oldest. If the number's own entry is forgotten, `IdTaken` names that id's latest forgotten entry, and a submission against an earlier revision than that is refused as `Forgotten`.
 - Edits that change nothing, or that cancel out, are still sent and get an entry. Such an edit also empties redo.
+- A redo begins its step anew, so undoing it before it's sent leaves no trace, whatever arrived before the redo. An unsent step that's undone and redone, with nobody else's entry in between, is sent as it was first made.
 - An edit that joins a step which others have wiped out doesn't join the step before that one.
 - A redo that finds nothing to redo doesn't stop the next edit from joining.
 - Undoing an insertion removes the element even if someone else has formatted it, and redo brings it back with their formatting.

@@ -142,7 +142,7 @@ fn main() {
 | `client.apply(change, join)` | Makes an edit at once, as one undo step, and empties redo. With `join: true` it joins the step before, except just after an undo or a redo. |
 | `client.to_send()` | Returns all the unsent edits as one submission, and then the same edits under the same number until they're confirmed. It's always against the client's revision, so call it again for each resend. It's none if there's nothing to send. |
 | `client.receive(entry)` | Applies someone else's entry, and returns the change as applied, for redrawing and for `map_position`. It returns none for its own entry, which confirms its submission, and for one that it has had. |
-| `client.undo()`, `client.redo()` | Reverses the latest step, or the latest undo, and returns the change as applied. Other people's later changes win ties. A step with nothing left to insert, delete or alter is dropped, and the result is none if no step is left. |
+| `client.undo()`, `client.redo()` | Reverses the latest step, or the latest undo, and returns the change as applied. Other people's later changes win ties. A step with nothing left to insert, delete or alter is dropped, and the result is none if no step is left. If `to_send` has given out none of what's reversed, what's sent is as if neither had happened (see Limits). |
 
 A refusal changes nothing.
 
@@ -156,6 +156,7 @@ A refusal changes nothing.
 | `LengthMismatch`, `TooLong` | A change doesn't fit the sequence at its revision, or counts over 2^56 elements. |
 
 **Limits**
+- **A slip leaves no trace only if it's undone in time.** That's before `to_send` has given out any of the step, and with nobody else's entry applied since the step began. The same goes for redoing an undo, and for several in a row. The client's own entry and resending make no difference. Other unsent edits are kept, and if there are none, a submission that changes nothing is sent. Any later, the undo is sent like a new edit, so what it brings back misses other people's concurrent deletions and formatting, and its settings can beat theirs.
 - **What two people deleted at once comes back with each one's undo.** If both delete the "b" of "abc" and both undo, they get "abbc". An element comes back as a new one, with the attributes that its deleter last saw.
 - **Never reuse an id,** even for the same person after a restart. Reuse isn't always caught, and then an edit can be lost. The server takes a submission's id on trust, so check who sent it.
 - **Time.** A submission is transformed past the entries after its revision, and takes no longer for those before. Like every edit, entry and undo, it also copies the sequence, and `rebuild` does so for each entry. An undo transforms each step that it takes or drops past the changes that have arrived since.

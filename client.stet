@@ -13,7 +13,7 @@ pub type Client<T: Copy + Owned, K: Key + Copy + Owned, V: Equal + Copy + Owned>
 
   // The change that awaits its entry, as transformed past the entries that have come since.
   sent: Changeset<T, K, V>? = none,
-  unsent: Changeset<T, K, V>? = none,
+  unsent: Chain<T, K, V> = Chain {},
 
   // The number of its latest submission.
   number: Int = 0,
@@ -24,7 +24,7 @@ pub type Client<T: Copy + Owned, K: Key + Copy + Owned, V: Equal + Copy + Owned>
   // Whether there has been an edit since the last undo or redo.
   may_join: Bool = false,
 }
-  claim if @unsent is some(unsent) { unsent.size_after == @sequence.size() }
+  claim if @unsent.links.last() is some(last) { last.change.size_after == @sequence.size() }
 
 // `sequence` is the server's at `revision`. The id has to be one that no client of that server has
 // ever had, even the same person's before a restart.
@@ -33,7 +33,7 @@ pub fn Client.new(id: Str, take sequence: Sequence<T, K, V>, revision: Size) -> 
 }
 
 // Whether the server is known to have all of this client's edits.
-pub fn Client.is_confirmed(self) -> Bool { @sent is none and @unsent is none }
+pub fn Client.is_confirmed(self) -> Bool { @sent is none and @unsent.is_empty() }
 
 // Makes an edit of this client's own. It's a new undo step, unless it asks to `join` the step
 // before, which it can't do just after an undo or a redo.
@@ -43,8 +43,13 @@ pub fn Client.apply(edit self, change: Changeset<T, K, V>, join: Bool = false)
   claim if fails { identical(self, old self) } else { @has_made(old self, change) }
 
   inverse = change.invert(@sequence)
+  if join and @may_join and not @undos.is_empty() {
+    @undos.join(inverse)
+  } else {
+    @undos.push(inverse, @unsent)
+  }
+
   @make(change)
-  if join and @may_join { @undos.join(inverse) } else { @undos.push(inverse) }
   @redos = History {}
   @may_join = true
 }
@@ -58,10 +63,9 @@ pub fn Client.undo(edit self) -> Changeset<T, K, V>? {
     identical(self, Client { ..old self, undos: @undos })
   }
 
-  (change, inverse) = try @undos.pop_live(@sequence)
-  @make(change) catch _ { panic("a history ends at its sequence") }
-  @redos.push(inverse)
-  @may_join = false
+  Taken { change, inverse, unsent } = try @undos.pop_live(@sequence)
+  @redos.push(inverse, @unsent)
+  @take_back(change, unsent) catch _ { panic("a history ends at its sequence") }
   change
 }
 
@@ -73,11 +77,22 @@ pub fn Client.redo(edit self) -> Changeset<T, K, V>? {
     identical(self, Client { ..old self, redos: @redos })
   }
 
-  (change, inverse) = try @redos.pop_live(@sequence)
-  @make(change) catch _ { panic("a history ends at its sequence") }
-  @undos.push(inverse)
-  @may_join = false
+  Taken { change, inverse, unsent } = try @redos.pop_live(@sequence)
+  @undos.push(inverse, @unsent)
+  @take_back(change, unsent) catch _ { panic("a history ends at its sequence") }
   change
+}
+
+// Applies an undo or a redo. If it reverses a draft, `earlier` is what was unsent before that.
+fn Client.take_back(edit self, change: Changeset<T, K, V>, take earlier: Chain<T, K, V>?)
+    fails LengthMismatch | TooLong {
+  @may_join = false
+  @unsent = take earlier else return @make(change)
+  @sequence = @sequence.apply(change)
+
+  // Sending the draft and its reversal would replace elements and settings that others are working
+  // on, so an edit that changes nothing stands in for the two.
+  @unsent.push(Changeset<T, K, V>.new().retain(@sequence.size()))
 }
 
 // Applies an edit, an undo or a redo, and keeps it for sending.
@@ -85,7 +100,7 @@ fn Client.make(edit self, change: Changeset<T, K, V>) fails LengthMismatch {
   claim if succeeds { @has_made(old self, change) }
 
   @sequence = @sequence.apply(change)
-  @unsent = if @unsent is some(earlier) { earlier.compose(change) } else { change }
+  @unsent.push(change)
 }
 
 // Returns all the unsent edits as one submission, and then the same edits under the same number
@@ -104,14 +119,16 @@ pub fn Client.to_send(edit self) -> Submission<T, K, V>? {
   }
 
   claim if old @sent is none and result is not none {
-    @unsent is none and @number == old @number + 1
+    @unsent.is_empty() and @number == old @number + 1
   } else {
     identical(self, old self)
   }
 
-  if @sent is none and @unsent.take() is some(change) {
-    @sent = change
+  if @sent is none and not @unsent.is_empty() {
+    @sent = replace(edit @unsent, Chain {}).composed()
     @number += 1
+    @undos.seal()
+    @redos.seal()
   }
 
   sent = try @sent
@@ -176,9 +193,9 @@ pub fn Client.receive(edit self, entry: Entry<T, K, V>) -> Changeset<T, K, V>?
   }
 
   (sent, after_sent) = cross(@sent, change)
-  (unsent, applied) = cross(@unsent, after_sent)
+  (unsent, applied) = cross(@unsent.composed(), after_sent)
   @sequence = @sequence.apply(applied)
-  (@sent, @unsent, @revision) = (sent, unsent, needed)
+  (@sent, @unsent, @revision) = (sent, Chain.of(unsent), needed)
   @undos.note(applied)
   @redos.note(applied)
   proof crossing_keeps_step(old self, self, change, after_sent, applied)
@@ -209,14 +226,15 @@ fn cross<T: Copy + Owned, K: Key + Copy + Owned, V: Equal + Copy + Owned>(
 
 // Whether this client's sequence is the server's `base`, after its sent and then its unsent edits.
 internal spec fn Client.is_in_step(self, base: Sequence<T, K, V>) -> Bool {
-  size_through(@unsent, size_through(@sent, base.size())) == @sequence.size() and every key: K {
-    every index in 0..@sequence.size() {
-      identical(
-        source(@sequence.content.steps, index, key),
-        @source_in(base, :retained(index, none), key),
-      )
+  size_through(@unsent.composed(), size_through(@sent, base.size())) == @sequence.size()
+    and every key: K {
+      every index in 0..@sequence.size() {
+        identical(
+          source(@sequence.content.steps, index, key),
+          @source_in(base, :retained(index, none), key),
+        )
+      }
     }
-  }
 }
 
 // Follows an element of this client's sequence back through its edits, to the server's `base`.
@@ -226,7 +244,10 @@ spec fn Client.source_in(
   element: Source<T, V>,
   key: K,
 ) -> Source<T, V> {
-  element.through_any(@unsent, key).through_any(@sent, key).through(base.content.steps, key)
+  element
+    .through_any(@unsent.composed(), key)
+    .through_any(@sent, key)
+    .through(base.content.steps, key)
 }
 
 // The size that a change, if there is one, makes of this size. It's -1 if they don't fit.
@@ -259,7 +280,7 @@ spec fn Client.keeps_step(self, before: Client<T, K, V>) -> Bool {
 // Whether this is `before` with a change of its own applied, and waiting to be sent.
 spec fn Client.has_made(self, before: Client<T, K, V>, change: Changeset<T, K, V>) -> Bool {
   @sequence.is_after(before.sequence, change.steps)
-    and @unsent is not none
+    and not @unsent.is_empty()
     and identical(@sent, before.sent)
     and @number == before.number
     and @keeps_step(before)

@@ -6,6 +6,16 @@ part of changeset
 // it's taken. So an entry takes no longer for a long history.
 type History<T: Copy + Owned, K: Key + Copy + Owned, V: Equal + Copy + Owned> {
   steps: List<Reversal<T, K, V>> = [],
+
+  // The steps after those, which nobody else need ever know of.
+  drafts: List<Draft<T, K, V>> = [],
+}
+
+// A step of which nothing has been given out for sending, with nobody else's entry since it began.
+// `change` reverses it, and `unsent` is what the client had to send before it.
+type Draft<T: Copy + Owned, K: Key + Copy + Owned, V: Equal + Copy + Owned> {
+  change: Changeset<T, K, V>,
+  unsent: Chain<T, K, V>,
 }
 
 // `change` reverses a step, and `since` is what others did from then until the next step. Those are
@@ -15,21 +25,46 @@ type Reversal<T: Copy + Owned, K: Key + Copy + Owned, V: Equal + Copy + Owned> {
   since: Deque<Changeset<T, K, V>> = Deque(),
 }
 
-fn History.push(edit self, take change: Changeset<T, K, V>) { @steps.push(Reversal { change }) }
+// The change that reverses a step in the client's sequence, its inverse, and a draft's `unsent`.
+type Taken<T: Copy + Owned, K: Key + Copy + Owned, V: Equal + Copy + Owned> {
+  change: Changeset<T, K, V>,
+  inverse: Changeset<T, K, V>,
+  unsent: Chain<T, K, V>?,
+}
+
+fn History.is_empty(self) -> Bool { @steps.is_empty() and @drafts.is_empty() }
+
+fn History.push(edit self, take change: Changeset<T, K, V>, take unsent: Chain<T, K, V>) {
+  @drafts.push(Draft { change, unsent })
+}
 
 // Adds a change to the latest step, so that it's applied first when that step is reversed.
 fn History.join(edit self, change: Changeset<T, K, V>) {
-  earlier = @pop() else return @push(change)
-  @push(change.compose(earlier) catch _ { panic("a history's changes fit each other") })
+  if edit @drafts.last() is some(draft) {
+    draft.change = change.followed_by(draft.change)
+  } else {
+    joined = if @pop() is some(earlier) { change.followed_by(earlier) } else { change }
+    @steps.push(Reversal { change: joined })
+  }
+}
+
+fn Changeset.followed_by(self, next: Changeset<T, K, V>) -> Changeset<T, K, V> {
+  @compose(next) catch _ { panic("a history's changes fit each other") }
+}
+
+// Makes the drafts ordinary steps, whose reversals are sent like any edit.
+fn History.seal(edit self) {
+  for draft in take replace(edit @drafts, []) { @steps.push(Reversal { change: draft.change }) }
 }
 
 // Notes someone else's change, as it was applied to the client's sequence.
 fn History.note(edit self, theirs: Changeset<T, K, V>) {
+  @seal()
   if edit @steps.last() is some(latest) { latest.since.push_back(theirs) }
 }
 
-// Removes the latest step, and returns the change that reverses it in the client's sequence. It's
-// none if there's no step, or others have wiped it out.
+// Removes the latest of `steps`, and returns the change that reverses it in the client's sequence.
+// It's none if there's no step, or others have wiped it out.
 fn History.pop(edit self) -> Changeset<T, K, V>? {
   claim if result is some(change) {
     (old @steps).last() is some(step) and step.others_survive(change, step.since.size)
@@ -76,18 +111,18 @@ fn Reversal.catch_up(self) -> (Changeset<T, K, V>, List<Changeset<T, K, V>>)
   (change, passed)
 }
 
-// Pops steps until one would change the sequence, and returns that change and its inverse.
-fn History.pop_live(
-  edit self,
-  sequence: Sequence<T, K, V>,
-) -> (Changeset<T, K, V>, Changeset<T, K, V>)? {
-  while not @steps.is_empty() {
-    change = @pop() else continue
-    (effect, inverse) = effect_and_inverse(change, sequence) catch _ {
-      panic("a history ends at its sequence")
-    }
+// Pops steps until one would change the sequence.
+fn History.pop_live(edit self, sequence: Sequence<T, K, V>) -> Taken<T, K, V>? {
+  while @drafts.pop() is some(draft) {
+    if draft.change.only_retains() { continue }
+    (change, inverse) = effect_and_inverse(draft.change, sequence)
+    if not change.only_retains() { return Taken { change, inverse, unsent: draft.unsent } }
+  }
 
-    if not effect.only_retains() { return (effect, inverse) }
+  while not @steps.is_empty() {
+    reversal = @pop() else continue
+    (change, inverse) = effect_and_inverse(reversal, sequence)
+    if not change.only_retains() { return Taken { change, inverse, unsent: none } }
   }
 
   none
@@ -99,9 +134,13 @@ fn History.pop_live(
 fn effect_and_inverse<T: Copy + Owned, K: Key + Copy + Owned, V: Equal + Copy + Owned>(
   change: Changeset<T, K, V>,
   sequence: Sequence<T, K, V>,
-) -> (Changeset<T, K, V>, Changeset<T, K, V>) fails LengthMismatch {
-  inverse = change.invert(sequence)
-  (inverse.invert(sequence.apply(change)), inverse)
+) -> (Changeset<T, K, V>, Changeset<T, K, V>) {
+  {
+    inverse = change.invert(sequence)
+    (inverse.invert(sequence.apply(change)), inverse)
+  } catch _ {
+    panic("a history ends at its sequence")
+  }
 }
 
 fn Changeset.only_retains(self) -> Bool {

@@ -32,7 +32,7 @@ proof fn crossing_keeps_step<T: Copy + Owned, K: Key + Copy + Owned, V: Equal + 
   applied: Changeset<T, K, V>,
 ) {
   require crosses(before.sent, after_sent, incoming, after.sent)
-  require crosses(before.unsent, applied, after_sent, after.unsent)
+  require crosses(before.unsent.composed(), applied, after_sent, after.unsent.composed())
   require after.sequence.is_after(before.sequence, applied.steps)
   claim every base: Sequence<T, K, V> {
     every next: Sequence<T, K, V> {
@@ -48,14 +48,15 @@ proof fn crossing_keeps_step<T: Copy + Owned, K: Key + Copy + Owned, V: Equal + 
           )
         }
       } by {
-        spec in_unsent = Source<T, V>.retained(index, none).through_any(after.unsent, key)
+        spec in_unsent =
+          Source<T, V>.retained(index, none).through_any(after.unsent.composed(), key)
         spec in_sent = in_unsent.through_any(after.sent, key)
         prove identical(
           source(after.sequence.content.steps, index, key),
           before.source_in(base, source(applied.steps, index, key), key),
         )
         prove identical(
-          source(applied.steps, index, key).through_any(before.unsent, key),
+          source(applied.steps, index, key).through_any(before.unsent.composed(), key),
           in_unsent.through(after_sent.steps, key),
         )
         prove identical(

@@ -1,4 +1,5 @@
 // Steps that are undone, and undos that are redone, before they're given out for sending.
+import changeset { Entry, LengthMismatch }
 import ./text { Edit, Editor, Host, Page, chars, clear, page, send, session, set, settle, styled }
 
 fn settles_on(expected: Page, edit server: Host, edit ann: Editor, edit bob: Editor) {
@@ -76,4 +77,44 @@ test "case 5: after someone else's entry, or once it's given out, an undo is a n
   if each(false, true) { _ = ann.receive(entry) } else { _ = ann.to_send() }
   _ = ann.undo()
   settles_on(page("abc"), edit server, edit ann, edit bob)
+}
+
+test "a step is sent with its undo if any of it was given out" {
+  var (server, ann, _) = session("ab")
+  ann.apply(Edit().delete(1).retain(1))
+  _ = ann.receive(send(edit ann, edit server))
+  ann.apply(Edit().delete(1), join: true)
+  _ = ann.undo()
+  expect ann.to_send()?.steps == Edit().insert(chars("ab")).delete(1).steps
+}
+
+test "a step that's undone and redone is sent as it was first made" {
+  var (_, ann, _) = session("ab")
+  change = Edit().retain(1, clear(:bold)).delete(1)
+  ann.apply(change)
+  _ = ann.undo()
+  expect ann.redo() == Edit().retain(1).delete(1)
+  expect ann.to_send()?.steps == change.steps
+}
+
+test "a dropped step is still sent, unless the undo takes back an unsent step before it" {
+  var (_, ann, _) = session("a")
+  has_slip = each(false, true)
+  if has_slip { ann.apply(Edit().insert(['b']).delete(1)) }
+  idle = Edit().retain(1, clear(:bold))
+  ann.apply(idle)
+  expect (ann.undo() is not none) == has_slip
+  expect ann.to_send()?.steps == if has_slip { Edit().retain(1).steps } else { idle.steps }
+}
+
+test "an entry that's ignored or refused doesn't make a slip count" {
+  var (server, ann, bob) = session("")
+  bob.apply(Edit().insert(['a']))
+  entry = send(edit bob, edit server)
+  _ = ann.receive(entry)
+  ann.apply(Edit().delete(1))
+  expect ann.receive(entry) is none
+  expect ann.receive(Entry { ..entry, revision: 2 }) fails LengthMismatch { .. }
+  _ = ann.undo()
+  expect ann.to_send()?.steps == Edit().retain(1).steps
 }
