@@ -4,20 +4,14 @@
 import changeset { Client, Sequence, Server }
 import error
 import ./shapes { Edit, Shape, numbers }
+import ./work
 
 const size = 1_000_000
 const time_limit = 20s
 
 type Numbers = Sequence<Int, Int, Text>
 
-fn timed<R, E>(name: Str, work: fn() -> R fails E) -> R {
-  start = Clock.monotonic()
-  outcome = work()
-  taken = Clock.monotonic() - start
-  Console.print("{name}: {taken}")
-  if taken > time_limit { fail error.other("{name} took more than {time_limit}") }
-  outcome
-}
+fn timed<R, E>(name: Str, job: fn() -> R fails E) -> R { work.timed(name, time_limit, job) }
 
 fn check_laws(shape: Str, start: Numbers, ours: Edit, theirs: Edit) {
   after = timed("{shape}, transform", () => ours.transform(theirs, :theirs))

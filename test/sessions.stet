@@ -1,14 +1,14 @@
 // Checks that the work of a server's and a client's calls doesn't grow with the session's length.
-import changeset { Client, Entry, Sequence, Server, Submission }
+import changeset { Sequence, Server, Submission }
 import error
 import exec
 import json
+import ./peers { Editor, hear }
 import ./shapes { Edit }
 import ./work { Report }
 
 type Numbers = Sequence<Int, Int, Text>
 type Host = Server<Int, Int, Text>
-type Editor = Client<Int, Int, Text>
 
 const sizes = [300, 2400]
 const calls = 50
@@ -75,11 +75,6 @@ pub fn perform(job: Job, size: Size, does_job: Bool) {
 
 fn nth(client: Str, number: Int, revision: Int) -> Submission<Int, Int, Text> {
   Submission { client, number, revision, steps: Edit().retain(1).steps }
-}
-
-fn hear(edit client: Editor, change: Edit) {
-  revision = client.revision + 1
-  _ = client.receive(Entry { revision, client: "bob", number: revision, steps: change.steps })
 }
 
 fn main() {

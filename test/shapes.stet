@@ -69,4 +69,4 @@ fn runs(size: Size, key: Int) -> Edit {
     .insert([index], Map.of_pairs([(key, "{index}")])))
 }
 
-fn setting(key: Int, value: Int) -> Patch<Int, Text> { Map.of_pairs([(key, :set("{value}"))]) }
+pub fn setting(key: Int, value: Int) -> Patch<Int, Text> { Map.of_pairs([(key, :set("{value}"))]) }

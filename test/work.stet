@@ -20,3 +20,13 @@ fn Report.case(self, line: Size, choices: List<Text>) -> Case {
   @lines[line].cases.first_where(each => each.choices == choices and each.ending == "finished")
     else fail error.other("the call for {choices} didn't finish")
 }
+
+// A clock will do for a loose limit on one large call.
+pub fn timed<R, E>(name: Str, limit: Duration, job: fn() -> R fails E) -> R {
+  start = Clock.monotonic()
+  outcome = job()
+  taken = Clock.monotonic() - start
+  Console.print("{name}: {taken}")
+  if taken > limit { fail error.other("{name} took more than {limit}") }
+  outcome
+}
