@@ -1,0 +1,97 @@
+// Checks that joining, undoing and redoing do no more work for entries that arrived earlier.
+import changeset { Sequence }
+import error
+import exec
+import json
+import ./peers { Editor, confirm, hear }
+import ./shapes { Edit, numbers, setting }
+import ./work { Report }
+
+const sizes = [100, 800]
+const length = 1601
+const calls = 10
+
+// Work that grew with the backlog would be up to 8 times as much at the larger size.
+const max_growth = 1.1
+
+pub type Job =
+  | joining     // Joined edits, in a step that began after the backlog.
+  | joining_on  // The same, where the backlog came in the step, before its last joined edit.
+  | undoing     // Undos of steps that began after the backlog.
+  | redoing     // Redos of undos that were made after it, with one from before it still to redo.
+
+// What happens between one call and the next.
+pub type Pause = nothing | confirmation | entry
+
+// Sets up a backlog of this size, and then does the job or leaves it out.
+pub fn perform(job: Job, pause: Pause, size: Size, does_job: Bool) {
+  var ann = Editor("ann", Sequence.of(numbers(length)), 0)
+  for at in 0..calls { ann.apply(marking(0, 1, at)) }
+  ann.apply(Edit().retain(length, setting(0, 0)))
+  confirm(edit ann)
+  if job == :redoing {
+    _ = ann.undo()
+    confirm(edit ann)
+  }
+
+  // Each entry takes one element's setting out of her latest step, which cuts it in pieces, and
+  // leaves the sequence as it was. But a new entry has to pass each piece of a step that's joined.
+  cuts = job != :redoing and not (job == :joining_on and pause == :entry)
+  for at in 0..size {
+    hear(edit ann, marking(if cuts { 2 * at + 1 } else { 1 }, 0, 0))
+  }
+
+  for at in 0..calls {
+    match job {
+      :joining => ann.apply(marking(0, 2, at), join: at > 0)
+      :joining_on => ann.apply(marking(0, 2, at), join: true)
+      :undoing => ann.apply(marking(0, 2, at))
+      :redoing => _ = ann.undo()
+    }
+  }
+
+  if not does_job { return }
+  for at in 0..calls {
+    match pause {
+      :nothing => {}
+      :confirmation => confirm(edit ann)
+      :entry => hear(edit ann, marking(0, 3, at))
+    }
+
+    match job {
+      :joining | :joining_on => ann.apply(marking(0, 2, at), join: true)
+      :undoing => _ = ann.undo() else panic("she has made as many steps")
+      :redoing => _ = ann.redo() else panic("she has made as many undos")
+    }
+  }
+}
+
+// Sets one attribute of one element.
+fn marking(index: Size, key: Int, value: Int) -> Edit {
+  Edit().retain(index).retain(1, setting(key, value)).retain(length - index - 1)
+}
+
+fn main() {
+  report = json.decode<Report>(exec.output("""
+    stet eval test/backlogs.stet --cost --json --for 5m
+    perform(each(Job.all),each(Pause.all),each(sizes),each(false,true))
+    """))
+
+  var slow = List<(Job, Pause)>()
+  for job in Job.all {
+    for pause in Pause.all {
+      units = sizes.map(size => {
+        choices: List<Text> = [job.name, pause.name, "{size}"]
+        report.work(choices + ["true"]) - report.work(choices + ["false"])
+      })
+
+      Console.print("{(job, pause)} takes {units} units of work")
+      if units[0] <= 0 { fail error.other("{(job, pause)} wasn't counted") }
+      if F64(units[1]) > max_growth * F64(units[0]) { slow.push((job, pause)) }
+    }
+  }
+
+  if not slow.is_empty() {
+    fail error.other("the work grows with the backlog for {slow}")
+  }
+}
