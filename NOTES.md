@@ -16,6 +16,7 @@
 11. A server that forgets as it goes needs no more memory after a million entries than after a thousand, for the same clients and a sequence of the same size.
 12. Forgetting never alters the sequence, or an entry that's kept.
 13. A step that I undo before any of it is sent, with nobody else's entry in between, leaves no trace on anyone's work.
+14. Joining, undoing or redoing a step takes no longer for the entries that arrived before it began.
 
 ## Other rules
 - Inserted elements have only the attributes that they're given. They don't inherit their neighbors', or get those that a concurrent change sets on the range around them.

@@ -23,6 +23,10 @@ type Draft<T: Copy + Owned, K: Key + Copy + Owned, V: Equal + Copy + Owned> {
 type Reversal<T: Copy + Owned, K: Key + Copy + Owned, V: Equal + Copy + Owned> {
   change: Changeset<T, K, V>,
   since: Deque<Changeset<T, K, V>> = Deque(),
+
+  // If others' changes came between the step's edits, `change` reverses only the edits after those,
+  // and this reverses the rest. They may have cut it in many pieces, which a join shouldn't visit.
+  rest: Changeset<T, K, V>? = none,
 }
 
 // The change that reverses a step in the client's sequence, its inverse, and a draft's `unsent`.
@@ -42,9 +46,11 @@ fn History.push(edit self, take change: Changeset<T, K, V>, take unsent: Chain<T
 fn History.join(edit self, change: Changeset<T, K, V>) {
   if edit @drafts.last() is some(draft) {
     draft.change = change.followed_by(draft.change)
+  } else if edit @steps.last() is some(latest) and latest.since.is_empty() {
+    latest.change = change.followed_by(latest.change)
   } else {
-    joined = if @pop() is some(earlier) { change.followed_by(earlier) } else { change }
-    @steps.push(Reversal { change: joined })
+    rest = @pop()
+    @steps.push(Reversal { change, rest })
   }
 }
 
@@ -83,11 +89,20 @@ fn History.pop(edit self) -> Changeset<T, K, V>? {
       if not theirs.only_retains() { latest.since.push_front(theirs) }
     }
 
-    while earlier.since.pop_back() is some(theirs) { latest.since.push_front(theirs) }
-    earlier.since = take latest.since
+    append(edit earlier.since, take latest.since)
   }
 
   if change.only_retains() { none } else { change }
+}
+
+// Moves only the items of the shorter queue, since either may hold a whole session's changes.
+fn append<T>(edit queue: Deque<T>, take later: Deque<T>) {
+  if later.size <= queue.size {
+    while later.pop_front() is some(item) { queue.push_back(item) }
+  } else {
+    while queue.pop_back() is some(item) { later.push_front(item) }
+    queue = later
+  }
 }
 
 // Transforms the change past the others', which win ties, and stops early if nothing is left of it.
@@ -99,7 +114,8 @@ fn Reversal.catch_up(self) -> (Changeset<T, K, V>, List<Changeset<T, K, V>>)
       and (result.1.size == @since.size or result.0.only_retains())
   }
 
-  var change = @change, passed = List<Changeset<T, K, V>>()
+  var change = if @rest is some(rest) { @change.compose(rest) } else { @change }
+  var passed = List<Changeset<T, K, V>>()
   while passed.size < @since.size and not change.only_retains() {
     invariant passed.size <= @since.size and @others_survive(change, passed.size)
 
