@@ -43,7 +43,7 @@ pub fn Client.apply(edit self, change: Changeset<T, K, V>, join: Bool = false)
   claim if fails { identical(self, old self) } else { @has_made(old self, change) }
 
   inverse = change.invert(@sequence)
-  if join and @may_join and not @undos.is_empty() {
+  if join and @may_join and not @undos.steps.is_empty() {
     @undos.join(inverse)
   } else {
     @undos.push(inverse, @unsent)

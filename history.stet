@@ -7,15 +7,9 @@ part of changeset
 type History<T: Copy + Owned, K: Key + Copy + Owned, V: Equal + Copy + Owned> {
   steps: List<Reversal<T, K, V>> = [],
 
-  // The steps after those, which nobody else need ever know of.
-  drafts: List<Draft<T, K, V>> = [],
-}
-
-// A step of which nothing has been given out for sending, with nobody else's entry since it began.
-// `change` reverses it, and `unsent` is what the client had to send before it.
-type Draft<T: Copy + Owned, K: Key + Copy + Owned, V: Equal + Copy + Owned> {
-  change: Changeset<T, K, V>,
-  unsent: Chain<T, K, V>,
+  // What the client had to send before each of its last few steps, which are its drafts. None of a
+  // draft has been given out for sending, and nobody else's entry has come since it began.
+  before_drafts: List<Chain<T, K, V>> = [],
 }
 
 // `change` reverses a step, and `since` is what others did from then until the next step. Those are
@@ -36,32 +30,26 @@ type Taken<T: Copy + Owned, K: Key + Copy + Owned, V: Equal + Copy + Owned> {
   unsent: Chain<T, K, V>?,
 }
 
-fn History.is_empty(self) -> Bool { @steps.is_empty() and @drafts.is_empty() }
-
+// Adds a draft, given what the client had to send before it.
 fn History.push(edit self, take change: Changeset<T, K, V>, take unsent: Chain<T, K, V>) {
-  @drafts.push(Draft { change, unsent })
+  @steps.push(Reversal { change })
+  @before_drafts.push(unsent)
 }
 
 // Adds a change to the latest step, so that it's applied first when that step is reversed.
-fn History.join(edit self, change: Changeset<T, K, V>) {
-  if edit @drafts.last() is some(draft) {
-    draft.change = change.followed_by(draft.change)
-  } else if edit @steps.last() is some(latest) and latest.since.is_empty() {
-    latest.change = change.followed_by(latest.change)
+fn History.join(edit self, take change: Changeset<T, K, V>) {
+  if edit @steps.last() is some(latest) and latest.since.is_empty() {
+    latest.change = change.compose(latest.change) catch _ {
+      panic("a history's changes fit each other")
+    }
   } else {
     rest = @pop()
     @steps.push(Reversal { change, rest })
   }
 }
 
-fn Changeset.followed_by(self, next: Changeset<T, K, V>) -> Changeset<T, K, V> {
-  @compose(next) catch _ { panic("a history's changes fit each other") }
-}
-
 // Makes the drafts ordinary steps, whose reversals are sent like any edit.
-fn History.seal(edit self) {
-  for draft in take replace(edit @drafts, []) { @steps.push(Reversal { change: draft.change }) }
-}
+fn History.seal(edit self) { @before_drafts.clear() }
 
 // Notes someone else's change, as it was applied to the client's sequence.
 fn History.note(edit self, theirs: Changeset<T, K, V>) {
@@ -69,8 +57,8 @@ fn History.note(edit self, theirs: Changeset<T, K, V>) {
   if edit @steps.last() is some(latest) { latest.since.push_back(theirs) }
 }
 
-// Removes the latest of `steps`, and returns the change that reverses it in the client's sequence.
-// It's none if there's no step, or others have wiped it out.
+// Removes the latest step, and returns the change that reverses it in the client's sequence. It's
+// none if there's no step, or others have wiped it out.
 fn History.pop(edit self) -> Changeset<T, K, V>? {
   claim if result is some(change) {
     (old @steps).last() is some(step) and step.others_survive(change, step.since.size)
@@ -129,16 +117,14 @@ fn Reversal.catch_up(self) -> (Changeset<T, K, V>, List<Changeset<T, K, V>>)
 
 // Pops steps until one would change the sequence.
 fn History.pop_live(edit self, sequence: Sequence<T, K, V>) -> Taken<T, K, V>? {
-  while @drafts.pop() is some(draft) {
-    if draft.change.only_retains() { continue }
-    (change, inverse) = effect_and_inverse(draft.change, sequence)
-    if not change.only_retains() { return Taken { change, inverse, unsent: draft.unsent } }
-  }
-
   while not @steps.is_empty() {
+    unsent = @before_drafts.pop()
     reversal = @pop() else continue
-    (change, inverse) = effect_and_inverse(reversal, sequence)
-    if not change.only_retains() { return Taken { change, inverse, unsent: none } }
+    (change, inverse) = effect_and_inverse(reversal, sequence) catch _ {
+      panic("a history ends at its sequence")
+    }
+
+    if not change.only_retains() { return Taken { change, inverse, unsent } }
   }
 
   none
@@ -150,13 +136,9 @@ fn History.pop_live(edit self, sequence: Sequence<T, K, V>) -> Taken<T, K, V>? {
 fn effect_and_inverse<T: Copy + Owned, K: Key + Copy + Owned, V: Equal + Copy + Owned>(
   change: Changeset<T, K, V>,
   sequence: Sequence<T, K, V>,
-) -> (Changeset<T, K, V>, Changeset<T, K, V>) {
-  {
-    inverse = change.invert(sequence)
-    (inverse.invert(sequence.apply(change)), inverse)
-  } catch _ {
-    panic("a history ends at its sequence")
-  }
+) -> (Changeset<T, K, V>, Changeset<T, K, V>) fails LengthMismatch {
+  inverse = change.invert(sequence)
+  (inverse.invert(sequence.apply(change)), inverse)
 }
 
 fn Changeset.only_retains(self) -> Bool {
