@@ -42,7 +42,33 @@ fn join_between_entries() {
   })
 }
 
+fn check_composition(name: Str, first: Edit, second: Edit, expected: Edit) {
+  if timed(name, 1s, () => first.compose(second)) != expected {
+    fail error.other("{name} gave the wrong change")
+  }
+}
+
+fn thin_out_an_insertion() {
+  attributes: Map<Int, Text> = Map.of(numbers(16_000), key => (key, "1"))
+  first = Edit().retain(1).insert(List.filled(32_000, 0), attributes)
+  var second = Edit().delete(1)
+  for _ in 0..16_000 { second = second.retain(1).delete(1) }
+  expected = Edit().insert(List.filled(16_000, 0), attributes).delete(1)
+  check_composition("thinning out an insertion", first, second, expected)
+}
+
+fn recolor_insertions() {
+  color = "x".repeat(2_000_000)
+  var first = Edit().retain(1)
+  for at in 0..20_000 { first = first.insert([at], Map.of_pairs([(0, "{at % 2}")])) }
+  second = Edit().delete(1).retain(20_000, Map.of_pairs([(0, :set(color))]))
+  expected = Edit().insert(numbers(20_000), Map.of_pairs([(0, color)])).delete(1)
+  check_composition("recoloring insertions", first, second, expected)
+}
+
 fn main() {
   type_after_many_entries()
   join_between_entries()
+  thin_out_an_insertion()
+  recolor_insertions()
 }
