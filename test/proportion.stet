@@ -15,11 +15,25 @@ const max_growth = 1.5
 
 pub type Operation = nothing | compose | transform | invert
 
+// Insertions go before a deletion at the same place, so it matters whether a result has just had
+// one when the shapes begin.
+pub type Opening = plain | deletion
+
 // Returns the changes that the operation reads and makes.
-pub fn perform(one: Shape, other: Shape, operation: Operation, size: Size) -> List<Edit> {
-  first = one.change(size)
-  second = other.change(size)
-  original = Sequence<Int, Int, Text>.of(numbers(size)).apply(first)
+pub fn perform(
+  opening: Opening,
+  one: Shape,
+  other: Shape,
+  operation: Operation,
+  size: Size,
+) -> List<Edit> {
+  var first = one.change(size), second = other.change(size)
+  if opening == :deletion {
+    first = Edit.of(Edit().retain(1).steps + first.steps)
+    second = Edit.of(Edit().delete(1).steps + second.steps).insert([0])
+  }
+
+  original = Sequence<Int, Int, Text>.of(numbers(first.size_before)).apply(first)
   match operation {
     :nothing => []
     :compose => {
@@ -49,31 +63,41 @@ fn weight(change: Edit) -> Int {
 }
 
 // The work for each unit of weight, leaving out that of building the changes.
-fn rate(report: Report, one: Shape, other: Shape, operation: Operation, size: Size) -> F64 {
-  building = report.work([one.name, other.name, "nothing", "{size}"])
-  units = report.work([one.name, other.name, operation.name, "{size}"]) - building
+fn rate(
+  report: Report,
+  opening: Opening,
+  one: Shape,
+  other: Shape,
+  operation: Operation,
+  size: Size,
+) -> F64 {
+  building = report.work([opening.name, one.name, other.name, "nothing", "{size}"])
+  units = report.work([opening.name, one.name, other.name, operation.name, "{size}"]) - building
   if units <= 0 {
     fail error.other("{operation.name} of {(one, other)} wasn't counted")
   }
 
-  F64(units) / F64(perform(one, other, operation, size).sum(weight))
+  F64(units) / F64(perform(opening, one, other, operation, size).sum(weight))
 }
 
 fn main() {
   report = json.decode<Report>(exec.output("""
-    stet eval test/proportion.stet --cost --json --for 5m
-    _=perform(each(Shape.all),each(Shape.all),each(Operation.all),each(sizes))
+    stet eval test/proportion.stet --cost --json --for 8m
+    _=perform(each(Opening.all),each(Shape.all),each(Shape.all),each(Operation.all),each(sizes))
     """))
 
   var slow = 0
   for operation in [Operation.compose, :transform, :invert] {
-    for one in Shape.all {
-      for other in Shape.all {
-        small = rate(report, one, other, operation, sizes[0])
-        large = rate(report, one, other, operation, sizes[1])
-        if large > max_growth * small {
-          Console.print("{operation.name} of {(one, other)}: {small.round()}, then {large.round()}")
-          slow += 1
+    for opening in Opening.all {
+      for one in Shape.all {
+        for other in Shape.all {
+          small = rate(report, opening, one, other, operation, sizes[0])
+          large = rate(report, opening, one, other, operation, sizes[1])
+          if large > max_growth * small {
+            name = "{operation.name} of {(opening, one, other)}"
+            Console.print("{name}: {small.round()}, then {large.round()}")
+            slow += 1
+          }
         }
       }
     }
