@@ -181,7 +181,8 @@ fn Changeset.add_blended_insert(edit self, elements: [T], edit blend: Blend<T, K
     }
   }
 
-  if blend.made == @size_after - 1 and edit @steps.last() is :insert(earlier, _) {
+  at = insertion_point(@steps)
+  if blend.made == @size_after - 1 and at > 0 and edit @steps[at - 1] is :insert(earlier, _) {
     earlier.extend(elements)
     @size_after += elements.size
   } else {

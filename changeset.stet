@@ -205,14 +205,18 @@ fn Changeset.add_insert(edit self, elements: [T], attributes: Attributes<K, V>) 
   if elements.is_empty() { return }
   @size_after += elements.size
 
-  // Inserting just before a deletion or just after it gives the same sequence. Always choosing the
-  // first means that two people who replace the same elements tie, however they wrote the change.
-  at = if @steps.last() is :delete(_) { @steps.size - 1 } else { @steps.size }
+  at = insertion_point(@steps)
   if at > 0 and edit @steps[at - 1] is :insert(earlier, theirs) and theirs == attributes {
     earlier.extend(elements)
   } else {
     @steps.insert(at, :insert(copy elements, compact(attributes)))
   }
+}
+
+// Inserting just before a deletion or just after it gives the same sequence. Always choosing the
+// first means that two people who replace the same elements tie, however they wrote the change.
+fn insertion_point<T, K: Key, V>(steps: [Step<T, K, V>]) -> Size {
+  if steps.last() is :delete(_) { steps.size - 1 } else { steps.size }
 }
 
 fn Changeset.add_delete(edit self, count: Size) {

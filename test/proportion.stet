@@ -82,7 +82,7 @@ fn rate(
 
 fn main() {
   report = json.decode<Report>(exec.output("""
-    stet eval test/proportion.stet --cost --json --for 8m
+    stet eval test/proportion.stet --cost --json --for 5m
     _=perform(each(Opening.all),each(Shape.all),each(Shape.all),each(Operation.all),each(sizes))
     """))
 
