@@ -1,6 +1,6 @@
 // Times calls at sizes where quadratic time would stall them. Each limit is many times what its
 // call takes. The scripts that count work have the closer checks.
-import changeset { Sequence }
+import changeset { Entry, Sequence, Server }
 import error
 import ./peers { Editor, confirm, hear }
 import ./shapes { Edit, numbers, setting }
@@ -66,9 +66,25 @@ fn recolor_insertions() {
   check_composition("recoloring insertions", first, second, expected)
 }
 
+fn restart() {
+  entries = List.filled_by(300_000, at => {
+    attributes: Map<Int, Text> = if at / 50 % 2 == 0 { Map.of_pairs([(0, "bold")]) } else { Map() }
+    steps = Edit().retain(at).insert([at], attributes).steps
+    Entry { revision: at + 1, client: "ann", number: at + 1, steps }
+  })
+
+  server = timed("a restart", 15s, () => Server.rebuild(Numbers(), entries))
+  if server.revision() != 300_000
+      or server.sequence.elements() != numbers(300_000)
+      or server.sequence.runs().size != 6000 {
+    fail error.other("the restart gave the wrong server")
+  }
+}
+
 fn main() {
   type_after_many_entries()
   join_between_entries()
   thin_out_an_insertion()
   recolor_insertions()
+  restart()
 }
