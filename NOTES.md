@@ -17,6 +17,7 @@
 12. Forgetting never alters the sequence, or an entry that's kept.
 13. A step that I undo before any of it is sent, with nobody else's entry in between, leaves no trace on anyone's work.
 14. Joining, undoing or redoing a step takes no longer for the entries that arrived before it began.
+15. A restart's time grows with the sequence plus the entries, and not with the one times the other.
 
 ## Other rules
 - Inserted elements have only the attributes that they're given. They don't inherit their neighbors', or get those that a concurrent change sets on the range around them.

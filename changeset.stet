@@ -6,7 +6,7 @@
 pub module
 
 part blend, compose, invert, meaning, positions, reader, sequence, transform
-part chain, client, history, ledger, messages, server, tail
+part chain, client, history, ledger, messages, replay, server, tail
 part proofs/crossing, proofs/lemmas, proofs/merging
 
 // This package uses `require` and `claim never panics`, and not `proved require` or

@@ -28,22 +28,22 @@ pub fn Server.rebuild(take first: Sequence<T, K, V>, entries: [Entry<T, K, V>]) 
   claim if succeeds { result.oldest_revision() == 0 }
   claim never panics
 
-  var server = Server.new(first)
+  var ledger = Ledger<T, K, V> { length: first.size() }
   for at, entry in entries {
-    invariant server.ledger.log.all.size == at and every done in 0..at {
+    invariant ledger.log.all.size == at and every done in 0..at {
       entries[done].revision == done + 1
-        and server.ledger.log.all[done].is_for(entries[done].client, entries[done].number)
-        and same_sources(server.ledger.log.all[done].change.steps, entries[done].steps)
+        and ledger.log.all[done].is_for(entries[done].client, entries[done].number)
+        and same_sources(ledger.log.all[done].change.steps, entries[done].steps)
     }
 
     Entry { revision, client, number, steps } = entry
     if revision != at + 1 { fail OutOfOrder { revision, needed: at + 1 } }
-    next = server.ledger.next_number(client)
+    next = ledger.next_number(client)
     if number != next { fail BadNumber { number, next } }
-    server.land(client, Changeset.of(steps))
+    ledger.add(client, Changeset.of(steps))
   }
 
-  server
+  Server { sequence: ledger.replay(first), ledger }
 }
 
 pub fn Server.revision(self) -> Size { @ledger.log.size() }
