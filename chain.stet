@@ -22,14 +22,32 @@ fn Chain.of(take only: Changeset<T, K, V>?) -> Chain<T, K, V> {
 fn Chain.is_empty(self) -> Bool { @links.is_empty() }
 
 fn Chain.push(edit self, take change: Changeset<T, K, V>) fails LengthMismatch {
-  var rank = 0
+  _ = @push_while(change, (_, _) => true)
+}
+
+// Adds a change, but stops composing and returns false at a pair that `may_compose` refuses.
+fn Chain.push_while(
+  edit self,
+  take change: Changeset<T, K, V>,
+  may_compose: fn(Changeset<T, K, V>, Changeset<T, K, V>) -> Bool,
+) -> Bool fails LengthMismatch {
+  var rank = 0, is_allowed = true
   while @links.last() is some(last) and last.rank == rank {
+    is_allowed = may_compose(last.change.value, change)
+    if not is_allowed { break }
     change = last.change.compose(change)
     _ = @links.pop()
     rank += 1
   }
 
   @links.push(Link { change: Frozen.of(change), rank })
+  is_allowed
+}
+
+fn Chain.applied_to(self, take sequence: Sequence<T, K, V>) -> Sequence<T, K, V>
+    fails LengthMismatch {
+  for link in @links { sequence = sequence.apply(link.change.value) }
+  sequence
 }
 
 // Returns one change that does them all, or none if there are none.

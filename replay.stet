@@ -1,12 +1,108 @@
 // Applying a change copies the sequence, so a restart composes its entries first.
+//
+// But a composition can be far larger than its parts and the sequence, since each piece of a step
+// that's cut up gets that step's attributes. So the pieces share their keys and values, and changes
+// are applied as they are once that's cheaper than composing them.
 part of changeset
 
+// Roughly how many plain elements can be copied in the time that one attribute takes.
+const elements_per_attribute = 16
+
+// An attribute that's cheap to copy, and to compare with a copy. `origin` is the revision and the
+// step that gave it, and a Map holds it under a number that stands for its key.
+type Shared<K: Key + Copy + Owned, V: Equal + Copy + Owned> {
+  origin: (Int, Int),
+  attribute: Frozen<(K, V)>,
+}
+
+Shared<K: Key + Copy + Owned, V: Equal + Copy + Owned> is Equal {
+  fn equals(self, other: Self) -> Bool {
+    @origin == other.origin or @attribute.value.1 == other.attribute.value.1
+  }
+}
+
 // Returns the sequence that all the entries make of the first one.
-fn Ledger.replay(self, take sequence: Sequence<T, K, V>) -> Sequence<T, K, V> fails LengthMismatch {
+fn Ledger.replay(self, first: Sequence<T, K, V>) -> Sequence<T, K, V>
+    fails LengthMismatch | TooLong {
   require @log.start == 0
 
-  var waiting = Chain<T, K, V> {}
-  for at in 0..@log.size() { waiting.push(@log.item(at).change) }
-  for link in waiting.links { sequence = sequence.apply(link.change.value) }
-  sequence
+  var keys = Map<K, Int>()
+  var sequence = Sequence<T, Int, Shared<K, V>>.new().apply(first.content.shared(0, edit keys))
+  var waiting = Chain<T, Int, Shared<K, V>> {}, limit = sequence.weight()
+  for at in 0..@log.size() {
+    change = @log.item(at).change.shared(at + 1, edit keys)
+    if not waiting.push_while(change, (earlier, later) => earlier.composes_within(later, limit)) {
+      sequence = waiting.applied_to(sequence)
+      (waiting, limit) = (Chain {}, sequence.weight())
+    }
+  }
+
+  unshared(waiting.applied_to(sequence))
+}
+
+fn Changeset.shared(self, revision: Int, edit keys: Map<K, Int>) -> Changeset<T, Int, Shared<K, V>>
+    fails TooLong {
+  var change = Changeset<T, Int, Shared<K, V>>.new()
+  for at, step in @steps {
+    var patch = Patch<Int, Shared<K, V>>()
+    for key in keys_at(@steps, at) {
+      number = keys.get_or_insert(key, keys.size)
+      patch[number] = if setting_at(@steps, at, key) is :set(value) {
+        :set(Shared { origin: (revision, at), attribute: Frozen.of((key, value)) })
+      } else {
+        :clear
+      }
+    }
+
+    change = match step {
+      :retain(count, _) => change.retain(count, patch)
+      :insert(elements, _) => change.insert(elements, values_set_by(patch))
+      :delete(count) => change.delete(count)
+    }
+  }
+
+  change
+}
+
+fn unshared<T: Copy + Owned, K: Key + Copy + Owned, V: Equal + Copy + Owned>(
+  sequence: Sequence<T, Int, Shared<K, V>>,
+) -> Sequence<T, K, V> fails LengthMismatch | TooLong {
+  var content = Changeset<T, K, V>.new()
+  for run in sequence.runs() {
+    attributes = Map<K, V>.of(run.attributes.values(), each => each.attribute.value)
+    content = content.insert(run.elements, attributes)
+  }
+
+  Sequence<T, K, V>.new().apply(content)
+}
+
+// What a copy of this sequence costs, counted in attributes.
+fn Sequence.weight(self) -> i128 {
+  @runs().sum(run => i128(1 + run.attributes.size + run.elements.size / elements_per_attribute))
+}
+
+// Whether composing would give the pieces that it makes no more than `limit` attributes in all.
+fn Changeset.composes_within(self, next: Changeset<T, K, V>, limit: i128) -> Bool {
+  var first = Reader { steps: @steps }, second = Reader { steps: next.steps }, left = limit
+  while left >= 0 {
+    match (first.peek(), second.peek()) {
+      (:delete(count), _) => first.advance(count)
+      (_, :insert(elements, _)) => second.advance(elements.size)
+      (:end, _) | (_, :end) => return true
+      (earlier, later) => {
+        if later is :retain(_, patch) { left -= earlier.attribute_count() + patch.size }
+        _ = advance_together(edit first, edit second)
+      }
+    }
+  }
+
+  false
+}
+
+fn Piece.attribute_count(self) -> Size {
+  match self {
+    :retain(_, patch) => patch.size
+    :insert(_, attributes) => attributes.size
+    :delete(_) | :end => 0
+  }
 }

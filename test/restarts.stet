@@ -13,9 +13,19 @@ const sizes = [500, 4000]
 const max_growth = 2.0
 
 // The first sequence has one run, or one for each element.
-const starts: List<Shape> = [:uniform, :striped]
+const everyday =
+  [Shape.uniform, :striped].flat_map(start => Habit.all.map(habit => Session { start, habit }))
 
-pub type Habit =
+// Composing these sessions' entries would copy a large patch for each deletion.
+const cut_up =
+  [Shape.wide, :overlapping, :heavy].map(opening => Session { opening, habit: :deleting })
+
+const sessions = everyday + cut_up
+
+// `start` formats the first sequence, `opening` is the first entry, and `habit` makes the others.
+data Session { start: Shape = :uniform, opening: Shape? = none, habit: Habit }
+
+type Habit =
   | appending
   | prepending
   | inserting  // These three are each at scattered places.
@@ -38,11 +48,17 @@ fn Habit.change(self, at: Size, length: Size) -> Edit {
 }
 
 // Builds this many entries, for a sequence of twice as many elements, and restarts or doesn't.
-pub fn perform(start: Shape, habit: Habit, size: Size, restarts: Bool) {
+pub fn perform(session: Size, size: Size, restarts: Bool) {
+  Session { start, opening, habit } = sessions[session]
   first = Sequence<Int, Int, Text>.of(numbers(2 * size)).apply(start.change(2 * size))
   var entries = List<Entry<Int, Int, Text>>(), length = first.size()
   for at in 0..size {
-    change = habit.change(at, length)
+    change = if at == 0 and opening is some(shape) {
+      shape.change(length)
+    } else {
+      habit.change(at, length)
+    }
+
     length = change.size_after
     entries.push(Entry { revision: at + 1, client: "ann", number: at + 1, steps: change.steps })
   }
@@ -53,24 +69,22 @@ pub fn perform(start: Shape, habit: Habit, size: Size, restarts: Bool) {
 fn main() {
   report = json.decode<Report>(exec.output("""
     stet eval test/restarts.stet --cost --json --for 5m
-    perform(each(starts),each(Habit.all),each(sizes),each(false,true))
+    perform(each(0..sessions.size),each(sizes),each(false,true))
     """))
 
-  var slow = List<(Shape, Habit)>()
-  for start in starts {
-    for habit in Habit.all {
-      units = sizes.map(size => {
-        choices: List<Text> = [start.name, habit.name, "{size}"]
-        (report.work(choices + ["true"]) - report.work(choices + ["false"])) / size
-      })
+  var slow = 0
+  for at, session in sessions {
+    units = sizes.map(size => {
+      (report.work(["{at}", "{size}", "true"]) - report.work(["{at}", "{size}", "false"])) / size
+    })
 
-      Console.print("{(start, habit)} takes {units} units of work for each entry")
-      if units[0] <= 0 { fail error.other("{(start, habit)} wasn't counted") }
-      if F64(units[1]) > max_growth * F64(units[0]) { slow.push((start, habit)) }
-    }
+    name = "{(session.opening else session.start, session.habit)}"
+    Console.print("{name} takes {units} units of work for each entry")
+    if units[0] <= 0 { fail error.other("{name} wasn't counted") }
+    if F64(units[1]) > max_growth * F64(units[0]) { slow += 1 }
   }
 
-  if not slow.is_empty() {
-    fail error.other("a restart is out of proportion for {slow}")
+  if slow > 0 {
+    fail error.other("a restart is out of proportion in {slow} cases")
   }
 }

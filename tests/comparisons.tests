@@ -1,6 +1,6 @@
 // A user supplies a comparison by giving a value's type its own `==`. The proofs don't reach such
 // types, where values can be `==` without being identical, so the laws are tested for them here.
-import changeset { Changeset, Client, Patch, Sequence, Server, Setting, Side, Step }
+import changeset { Changeset, Client, Patch, Sequence, Server, Setting, Side, Step, Submission }
 import ./model { Cell, Label, Labels, Move, cells_with, change_for, steps_for }
 
 type Shade { name: Text }
@@ -228,4 +228,26 @@ fn undone<V: StandIn>(cells: [Cell], moves: [Move]) -> Sequence<Int, Label, V> {
   original = sequence_of<V>(cells)
   change = respelled<V>(steps_for(cells.size, moves, 1), 1)
   original.apply(change).apply(change.invert(original))
+}
+
+test "a rebuilt server has what its entries make in turn" (
+  start: List<Labels>,
+  edits: List<List<Move>>,
+) {
+  check_restart<Shade>(cells_with(start), edits)
+  check_restart<F64>(cells_with(start), edits)
+}
+
+fn check_restart<V: StandIn>(take cells: List<Cell>, edits: [List<Move>]) {
+  first = sequence_of<V>(cells)
+  var server = Server(first)
+  for revision, moves in edits {
+    number = revision + 1
+    plain = steps_for(cells.size, moves, number)
+    cells = model.apply(plain, cells)
+    steps = respelled<V>(plain, number).steps
+    _ = server.submit(Submission { client: "ann", number, revision, steps })
+  }
+
+  expect cells_of(Server.rebuild(first, server.entries_after(0)).sequence) == cells
 }
