@@ -158,7 +158,10 @@ A refusal changes nothing.
 **Limits**
 - **A slip leaves no trace only if it's undone in time.** That's before `to_send` has given out any of the step, and with nobody else's entry applied since the step began. The same goes for redoing an undo, and for several in a row. The client's own entry and resending make no difference. Other unsent edits are kept, and if there are none, a submission that changes nothing is sent. Any later, the undo is sent like a new edit, so what it brings back misses other people's concurrent deletions and formatting, and its settings can beat theirs.
 - **What two people deleted at once comes back with each one's undo.** If both delete the "b" of "abc" and both undo, they get "abbc". An element comes back as a new one, with the attributes that its deleter last saw.
-- **Never reuse an id,** even for the same person after a restart. Reuse isn't always caught, and then an edit can be lost. The server takes a submission's id on trust, so check who sent it.
+- **A group can split without any refusal.** Either of these can leave a confirmed client different from the server for good, and lose its edit. The messages can't always show it.
+  - **A restart that loses an entry.** From "ab", Ann appends "X" and is confirmed. The server is rebuilt without that entry, and Bob inserts "Y" at the start. The server has "Yab", while Ann has "abX". To prevent it, save each entry durably before anyone is given it, or a sequence that includes it, and rebuild from all the entries.
+  - **A submission under someone else's id.** They end the same way if someone first submits that "Y" as number 1 under Ann's id. The server takes an id on trust, so check that each submission comes from its id's owner. Never reuse an id, even for the same person after a restart, since reuse isn't always caught.
+  - **To recover,** replace the client with a new one, with a new id and the server's sequence and revision, and drop the old one's messages. That loses its undo steps and any edits that the server lacks, so first keep its sequence, for its user to make those again. To find such a client, compare a confirmed one's sequence with the server's at the same revision. If a restart may have lost an entry, replace every client, and drop all messages from before it.
 - **Time.** A submission is transformed past the entries after its revision, and takes no longer for those before. Like every edit, entry and undo, it also copies the sequence. `rebuild` composes its entries in pairs, so its time grows about as n log n in the first sequence plus the entries, wherever they edit. The exception is entries that keep naming many different attributes over a stretch that other entries cut up. It applies those in smaller batches, which can take about n√n. An undo transforms each step that it takes or drops past the changes that have arrived since, and a joined edit transforms its step past those since the edit before. Each such change costs the size of the step, which grows if others keep cutting it in pieces. Joining, undoing or redoing a step takes no longer for the entries that arrived before it began.
 - **Forget only what's saved, and what every client has had,** including those that are offline or still joining. The server can't catch up a client from before its oldest revision. Give that client the entries that you've saved, or start a new one and lose any edits that haven't landed.
 - **Memory.** The server keeps each entry until it's told to forget it. It also keeps a small record of every id that has submitted, so that nothing lands twice. A client keeps all its undo steps, and the changes that have arrived since the oldest. To let those go, wait until it's confirmed, and start a new client from its sequence and revision.
