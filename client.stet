@@ -43,13 +43,15 @@ pub fn Client.apply(edit self, change: Changeset<T, K, V>, join: Bool = false)
   claim if fails { identical(self, old self) } else { @has_made(old self, change) }
 
   inverse = change.invert(@sequence)
+  spec undoing = inverse.steps
   if join and @may_join and not @undos.steps.is_empty() {
     @undos.join(inverse)
   } else {
-    @undos.push(inverse, @unsent)
+    @undos.push(inverse, @draft())
   }
 
   @make(change)
+  prove (old @sequence).is_after(@sequence, undoing)
   @redos = History {}
   @may_join = true
 }
@@ -60,12 +62,12 @@ pub fn Client.undo(edit self) -> Changeset<T, K, V>? {
   claim if result is some(change) {
     @has_made(old self, change)
   } else {
-    identical(self, Client { ..old self, undos: @undos })
+    identical(self, Client { ..old self, undos: @undos }) and @keeps_step(old self)
   }
 
-  Taken { change, inverse, unsent } = try @undos.pop_live(@sequence)
-  @redos.push(inverse, @unsent)
-  @take_back(change, unsent) catch _ { panic("a history ends at its sequence") }
+  Taken { change, inverse, draft } = try @undos.pop_live(@sequence)
+  @redos.push(inverse, @draft())
+  @take_back(change, draft) catch _ { panic("a history ends at its sequence") }
   change
 }
 
@@ -74,30 +76,49 @@ pub fn Client.redo(edit self) -> Changeset<T, K, V>? {
   claim if result is some(change) {
     @has_made(old self, change)
   } else {
-    identical(self, Client { ..old self, redos: @redos })
+    identical(self, Client { ..old self, redos: @redos }) and @keeps_step(old self)
   }
 
-  Taken { change, inverse, unsent } = try @redos.pop_live(@sequence)
-  @undos.push(inverse, @unsent)
-  @take_back(change, unsent) catch _ { panic("a history ends at its sequence") }
+  Taken { change, inverse, draft } = try @redos.pop_live(@sequence)
+  @undos.push(inverse, @draft())
+  @take_back(change, draft) catch _ { panic("a history ends at its sequence") }
   change
 }
 
-// Applies an undo or a redo. If it reverses a draft, `earlier` is what was unsent before that.
-fn Client.take_back(edit self, change: Changeset<T, K, V>, take earlier: Chain<T, K, V>?)
+// The draft for a step that's about to be made.
+fn Client.draft(self) -> Draft<T, K, V> {
+  Draft { unsent: @unsent, sequence: proof_only(@sequence) }
+}
+
+// Applies an undo or a redo. If it reverses a draft, what's unsent goes back to how it was.
+fn Client.take_back(edit self, change: Changeset<T, K, V>, take draft: Draft<T, K, V>?)
     fails LengthMismatch | TooLong {
+  claim if succeeds { @has_applied(old self, change) }
+  claim if succeeds {
+    if old draft is some(earlier) {
+      if same_sources(earlier.sequence.content.steps, @sequence.content.steps) {
+        @goes_on_from(earlier.unsent, earlier.sequence)
+      }
+    } else {
+      @goes_on_from(old @unsent, old @sequence)
+    }
+  }
+
   @may_join = false
-  @unsent = take earlier else return @make(change)
-  @sequence = @sequence.apply(change)
+  var unsent = (take draft else return @make(change)).unsent
+  sequence = @sequence.apply(change)
 
   // Sending the draft and its reversal would replace elements and settings that others are working
   // on, so an edit that changes nothing stands in for the two.
-  @unsent.push(Changeset<T, K, V>.new().retain(@sequence.size()))
+  unsent.push(Changeset<T, K, V>.new().retain(sequence.size()))
+  (@sequence, @unsent) = (sequence, unsent)
 }
 
 // Applies an edit, an undo or a redo, and keeps it for sending.
 fn Client.make(edit self, change: Changeset<T, K, V>) fails LengthMismatch {
-  claim if succeeds { @has_made(old self, change) }
+  claim if succeeds {
+    @has_applied(old self, change) and @goes_on_from(old @unsent, old @sequence)
+  }
 
   @sequence = @sequence.apply(change)
   @unsent.push(change)
@@ -125,7 +146,7 @@ pub fn Client.to_send(edit self) -> Submission<T, K, V>? {
   }
 
   if @sent is none and not @unsent.is_empty() {
-    @sent = replace(edit @unsent, Chain {}).composed()
+    (@sent, @unsent) = (@unsent.composed(), Chain {})
     @number += 1
     @undos.seal()
     @redos.seal()
@@ -188,17 +209,20 @@ pub fn Client.receive(edit self, entry: Entry<T, K, V>) -> Changeset<T, K, V>?
   if entry.client == @id {
     // Taking another's entry for this client's own would lose an edit without a word.
     if not @awaits(entry.number, change) { fail IdTaken { revision: needed } }
+    proof confirming_keeps_step(@sent, entry.steps)
     (@sent, @revision) = (none, needed)
     return none
   }
 
   (sent, after_sent) = cross(@sent, change)
-  (unsent, applied) = cross(@unsent.composed(), after_sent)
+  waiting = @unsent.composed()
+  (unsent, applied) = cross(waiting, after_sent)
+  spec crossed = unsent
   @sequence = @sequence.apply(applied)
   (@sent, @unsent, @revision) = (sent, Chain.of(unsent), needed)
   @undos.note(applied)
   @redos.note(applied)
-  proof crossing_keeps_step(old self, self, change, after_sent, applied)
+  proof crossing_keeps_step(old self, self, change, after_sent, applied, waiting, crossed)
   applied
 }
 
@@ -224,30 +248,34 @@ fn cross<T: Copy + Owned, K: Key + Copy + Owned, V: Equal + Copy + Owned>(
   (after.ours, after.theirs)
 }
 
-// Whether this client's sequence is the server's `base`, after its sent and then its unsent edits.
+// Whether this client's sequence is the server's `base`, after its sent and then its unsent edits,
+// and would still be if it took back any of its drafts.
 internal spec fn Client.is_in_step(self, base: Sequence<T, K, V>) -> Bool {
-  size_through(@unsent.composed(), size_through(@sent, base.size())) == @sequence.size()
-    and every key: K {
-      every index in 0..@sequence.size() {
-        identical(
-          source(@sequence.content.steps, index, key),
-          @source_in(base, :retained(index, none), key),
-        )
-      }
-    }
+  @sequence.comes_from(base, @sent, @unsent)
+    and @undos.leads_back(@sequence)
+    and @redos.leads_back(@sequence)
+    and (every draft in @undos.drafts { draft.sequence.comes_from(base, @sent, draft.unsent) })
+    and every draft in @redos.drafts { draft.sequence.comes_from(base, @sent, draft.unsent) }
 }
 
-// Follows an element of this client's sequence back through its edits, to the server's `base`.
-spec fn Client.source_in(
+// Whether this sequence is `base`, after `sent` and then `unsent`.
+spec fn Sequence.comes_from(
   self,
   base: Sequence<T, K, V>,
-  element: Source<T, V>,
-  key: K,
-) -> Source<T, V> {
-  element
-    .through_any(@unsent.composed(), key)
-    .through_any(@sent, key)
-    .through(base.content.steps, key)
+  sent: Changeset<T, K, V>?,
+  unsent: Chain<T, K, V>,
+) -> Bool {
+  opaque
+  unsent.size_through(size_through(sent, base.size())) == @size() and every key: K {
+    every index in 0..@size() {
+      identical(
+        source(@content.steps, index, key),
+        chained_source(unsent.links, index, key)
+          .through_any(sent, key)
+          .through(base.content.steps, key),
+      )
+    }
+  }
 }
 
 // The size that a change, if there is one, makes of this size. It's -1 if they don't fit.
@@ -278,10 +306,20 @@ spec fn Client.keeps_step(self, before: Client<T, K, V>) -> Bool {
 }
 
 // Whether this is `before` with a change of its own applied, and waiting to be sent.
-spec fn Client.has_made(self, before: Client<T, K, V>, change: Changeset<T, K, V>) -> Bool {
+spec fn Client.has_applied(self, before: Client<T, K, V>, change: Changeset<T, K, V>) -> Bool {
   @sequence.is_after(before.sequence, change.steps)
     and not @unsent.is_empty()
     and identical(@sent, before.sent)
     and @number == before.number
-    and @keeps_step(before)
+}
+
+spec fn Client.has_made(self, before: Client<T, K, V>, change: Changeset<T, K, V>) -> Bool {
+  @has_applied(before, change) and @keeps_step(before)
+}
+
+// Whether this client's unsent edits give its sequence, wherever these others gave that one.
+spec fn Client.goes_on_from(self, unsent: Chain<T, K, V>, sequence: Sequence<T, K, V>) -> Bool {
+  every base: Sequence<T, K, V> {
+    if sequence.comes_from(base, @sent, unsent) { @sequence.comes_from(base, @sent, @unsent) }
+  }
 }

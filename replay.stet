@@ -8,29 +8,26 @@ part of changeset
 // Roughly how many plain elements can be copied in the time that one attribute takes.
 const elements_per_attribute = 16
 
-// An attribute that's cheap to copy, and to compare with a copy. `origin` is the revision and the
-// step that gave it, and a Map holds it under a number that stands for its key.
-type Shared<K: Key + Copy + Owned, V: Equal + Copy + Owned> {
-  origin: (Int, Int),
-  attribute: Frozen<(K, V)>,
-}
-
-Shared<K: Key + Copy + Owned, V: Equal + Copy + Owned> is Equal {
-  fn equals(self, other: Self) -> Bool {
-    @origin == other.origin or @attribute.value.1 == other.attribute.value.1
-  }
-}
+// An attribute that's cheap to copy. A Map holds it under a number that stands for its key.
+type Shared<K: Owned, V: Owned> = Frozen<(K, V)>
 
 // Returns the sequence that all the entries make of the first one.
 fn Ledger.replay(self, first: Sequence<T, K, V>) -> Sequence<T, K, V>
     fails LengthMismatch | TooLong {
   require @log.start == 0
+  claim if succeeds {
+    result.size() == if @log.size() == 0 { first.size() } else { @length }
+  }
 
   var keys = Map<K, Int>()
-  var sequence = Sequence<T, Int, Shared<K, V>>.new().apply(first.content.shared(0, edit keys))
+  var sequence = Sequence<T, Int, Shared<K, V>>.new().apply(first.content.shared(edit keys))
   var waiting = Chain<T, Int, Shared<K, V>> {}, limit = sequence.weight()
   for at in 0..@log.size() {
-    change = @log.item(at).change.shared(at + 1, edit keys)
+    invariant waiting.size_through(sequence.size())
+        == if at == 0 { first.size() } else { @log.all[at - 1].change.size_after }
+      or waiting.size_through(sequence.size()) == -1
+
+    change = @log.item(at).change.shared(edit keys)
     if not waiting.push_while(change, (earlier, later) => earlier.composes_within(later, limit)) {
       sequence = waiting.applied_to(sequence)
       (waiting, limit) = (Chain {}, sequence.weight())
@@ -40,15 +37,18 @@ fn Ledger.replay(self, first: Sequence<T, K, V>) -> Sequence<T, K, V>
   unshared(waiting.applied_to(sequence))
 }
 
-fn Changeset.shared(self, revision: Int, edit keys: Map<K, Int>) -> Changeset<T, Int, Shared<K, V>>
-    fails TooLong {
+fn Changeset.shared(self, edit keys: Map<K, Int>) -> Changeset<T, Int, Shared<K, V>> fails TooLong {
+  claim if succeeds { result.size_after == @size_after }
+
   var change = Changeset<T, Int, Shared<K, V>>.new()
   for at, step in @steps {
+    invariant change.size_after == produced(@steps[..at])
+
     var patch = Patch<Int, Shared<K, V>>()
     for key in keys_at(@steps, at) {
       number = keys.get_or_insert(key, keys.size)
       patch[number] = if setting_at(@steps, at, key) is :set(value) {
-        :set(Shared { origin: (revision, at), attribute: Frozen.of((key, value)) })
+        :set(Frozen.of((key, value)))
       } else {
         :clear
       }
@@ -67,9 +67,14 @@ fn Changeset.shared(self, revision: Int, edit keys: Map<K, Int>) -> Changeset<T,
 fn unshared<T: Copy + Owned, K: Key + Copy + Owned, V: Equal + Copy + Owned>(
   sequence: Sequence<T, Int, Shared<K, V>>,
 ) -> Sequence<T, K, V> fails LengthMismatch | TooLong {
+  claim if succeeds { result.size() == sequence.size() }
+
   var content = Changeset<T, K, V>.new()
-  for run in sequence.runs() {
-    attributes = Map<K, V>.of(run.attributes.values(), each => each.attribute.value)
+  runs = sequence.runs()
+  for at, run in runs {
+    invariant content.size_after == total_length(runs[..at])
+
+    attributes = Map<K, V>.of(run.attributes.values(), each => each.value)
     content = content.insert(run.elements, attributes)
   }
 

@@ -30,33 +30,48 @@ proof fn crossing_keeps_step<T: Copy + Owned, K: Key + Copy + Owned, V: Equal + 
   incoming: Changeset<T, K, V>,
   after_sent: Changeset<T, K, V>,
   applied: Changeset<T, K, V>,
+  old_unsent: Changeset<T, K, V>?,
+  new_unsent: Changeset<T, K, V>?,
 ) {
+  require before.unsent.amounts_to(old_unsent), after.unsent.amounts_to(new_unsent)
   require crosses(before.sent, after_sent, incoming, after.sent)
-  require crosses(before.unsent.composed(), applied, after_sent, after.unsent.composed())
+  require crosses(old_unsent, applied, after_sent, new_unsent)
   require after.sequence.is_after(before.sequence, applied.steps)
   claim every base: Sequence<T, K, V> {
     every next: Sequence<T, K, V> {
-      if before.is_in_step(base) and next.is_after(base, incoming.steps) { after.is_in_step(next) }
+      if before.sequence.comes_from(base, before.sent, before.unsent)
+          and next.is_after(base, incoming.steps) {
+        after.sequence.comes_from(next, after.sent, after.unsent)
+      }
     }
   } by {
-    if before.is_in_step(base) and next.is_after(base, incoming.steps) {
+    if before.sequence.comes_from(base, before.sent, before.unsent)
+        and next.is_after(base, incoming.steps) {
+      // Without these, the search takes most of a minute.
+      unfold before.sequence.comes_from(base, before.sent, before.unsent)
+      unfold after.sequence.comes_from(next, after.sent, after.unsent)
       prove every key: K {
         every index in 0..after.sequence.size() {
           identical(
             source(after.sequence.content.steps, index, key),
-            after.source_in(next, :retained(index, none), key),
+            chained_source(after.unsent.links, index, key)
+              .through_any(after.sent, key)
+              .through(next.content.steps, key),
           )
         }
       } by {
-        spec in_unsent =
-          Source<T, V>.retained(index, none).through_any(after.unsent.composed(), key)
+        spec in_unsent = Source<T, V>.retained(index, none).through_any(new_unsent, key)
         spec in_sent = in_unsent.through_any(after.sent, key)
+        prove identical(chained_source(after.unsent.links, index, key), in_unsent)
         prove identical(
           source(after.sequence.content.steps, index, key),
-          before.source_in(base, source(applied.steps, index, key), key),
+          source(applied.steps, index, key)
+            .through_any(old_unsent, key)
+            .through_any(before.sent, key)
+            .through(base.content.steps, key),
         )
         prove identical(
-          source(applied.steps, index, key).through_any(before.unsent.composed(), key),
+          source(applied.steps, index, key).through_any(old_unsent, key),
           in_unsent.through(after_sent.steps, key),
         )
         prove identical(
@@ -67,6 +82,28 @@ proof fn crossing_keeps_step<T: Copy + Owned, K: Key + Copy + Owned, V: Equal + 
           in_sent.through(incoming.steps, key).through(base.content.steps, key),
           in_sent.through(next.content.steps, key),
         )
+      }
+    }
+  }
+}
+
+// A client's own entry moves its sent change into the server's sequence.
+proof fn confirming_keeps_step<T: Copy + Owned, K: Key + Copy + Owned, V: Equal + Copy + Owned>(
+  sent: Changeset<T, K, V>?,
+  entry: [Step<T, K, V>],
+) {
+  claim if sent is some(own)
+      and own.size_before == consumed(entry)
+      and same_sources(entry, own.steps) {
+    every base: Sequence<T, K, V> {
+      every next: Sequence<T, K, V> {
+        every sequence: Sequence<T, K, V> {
+          every unsent: Chain<T, K, V> {
+            if sequence.comes_from(base, sent, unsent) and next.is_after(base, entry) {
+              sequence.comes_from(next, none, unsent)
+            }
+          }
+        }
       }
     }
   }
