@@ -81,16 +81,7 @@ fn Chain.applied_to(self, take sequence: Sequence<T, K, V>) -> Sequence<T, K, V>
     fails LengthMismatch {
   claim if succeeds { result.size() == @size_through((old sequence).size()) }
 
-  for at, link in @links {
-    invariant if at == 0 {
-      sequence.size() == (old sequence).size()
-    } else {
-      sequence.size() == @links[at - 1].change.size_after
-        and @links[0].change.size_before == (old sequence).size()
-    }
-
-    sequence = sequence.apply(link.change.value)
-  }
+  for link in @links { sequence = sequence.apply(link.change.value) }
 
   sequence
 }
@@ -101,7 +92,6 @@ fn Chain.composed(self) -> Changeset<T, K, V>? {
 
   var all = (try @links.first()).change.value
   for at in 1..@links.size {
-    invariant all.size_before == @links[0].change.size_before
     invariant all.size_after == @links[at - 1].change.size_after
     invariant every key: K {
       every index in 0..all.size_after {

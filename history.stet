@@ -217,7 +217,6 @@ fn Changeset.only_retains(self) -> Bool {
     }
   }
 
-  prove if @steps.size > 1 { may_follow(@steps[0], @steps[1]) }
   @steps.all(step => step is :retain(_, patch) and patch.is_empty())
 }
 

@@ -47,9 +47,8 @@ proof fn crossing_keeps_step<T: Copy + Owned, K: Key + Copy + Owned, V: Equal + 
   } by {
     if before.sequence.comes_from(base, before.sent, before.unsent)
         and next.is_after(base, incoming.steps) {
-      // Without these, the search takes most of a minute.
-      unfold before.sequence.comes_from(base, before.sent, before.unsent)
-      unfold after.sequence.comes_from(next, after.sent, after.unsent)
+      prove after.unsent.size_through(size_through(after.sent, next.size()))
+        == after.sequence.size()
       prove every key: K {
         every index in 0..after.sequence.size() {
           identical(
@@ -63,6 +62,17 @@ proof fn crossing_keeps_step<T: Copy + Owned, K: Key + Copy + Owned, V: Equal + 
         spec in_unsent = Source<T, V>.retained(index, none).through_any(new_unsent, key)
         spec in_sent = in_unsent.through_any(after.sent, key)
         prove identical(chained_source(after.unsent.links, index, key), in_unsent)
+
+        // Following a retained element back by hand keeps the search short.
+        if source(applied.steps, index, key) is :retained(origin, _) {
+          spec in_old = chained_source(before.unsent.links, origin, key)
+          prove identical(in_old, Source<T, V>.retained(origin, none).through_any(old_unsent, key))
+          prove identical(
+            source(before.sequence.content.steps, origin, key),
+            in_old.through_any(before.sent, key).through(base.content.steps, key),
+          )
+        }
+
         prove identical(
           source(after.sequence.content.steps, index, key),
           source(applied.steps, index, key)
