@@ -11,12 +11,13 @@ type Chain<T: Copy + Owned, K: Key + Copy + Owned, V: Equal + Copy + Owned> {
     @links[at - 1].change.size_after == @links[at].change.size_before
   }
 
-// The composition of 2^rank changes.
+// The composition of 2^rank changes. One with no rank is left as it is when others are added.
 type Link<T: Copy + Owned, K: Key + Copy + Owned, V: Equal + Copy + Owned> {
   change: Frozen<Changeset<T, K, V>>,
-  rank: Size = 0,
+  rank: Size? = none,
 }
 
+// Starts from a change that may be large, and that adding more shouldn't cost a visit to.
 fn Chain.of(take only: Changeset<T, K, V>?) -> Chain<T, K, V> {
   claim result.amounts_to(old only)
 
@@ -82,7 +83,6 @@ fn Chain.applied_to(self, take sequence: Sequence<T, K, V>) -> Sequence<T, K, V>
   claim if succeeds { result.size() == @size_through((old sequence).size()) }
 
   for link in @links { sequence = sequence.apply(link.change.value) }
-
   sequence
 }
 

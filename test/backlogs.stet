@@ -20,18 +20,19 @@ pub type Job =
   | undoing     // Undos of steps that began after the backlog.
   | redoing     // Redos of undos that were made after it, with one from before it still to redo.
 
-// What happens between one call and the next.
-pub type Pause = nothing | confirmation | entry
+// What happens between one call and the next. With `never_sent`, not even her early steps were
+// sent.
+pub type Pause = nothing | never_sent | confirmation | entry
 
 // Sets up a backlog of this size, and then does the job or leaves it out.
 pub fn perform(job: Job, pause: Pause, size: Size, does_job: Bool) {
   var ann = Editor("ann", Sequence.of(numbers(length)), 0)
   for at in 0..calls { ann.apply(marking(0, 1, at)) }
   ann.apply(Edit().retain(length, setting(0, 0)))
-  confirm(edit ann)
+  if pause != :never_sent { confirm(edit ann) }
   if job == :redoing {
     _ = ann.undo()
-    confirm(edit ann)
+    if pause != :never_sent { confirm(edit ann) }
   }
 
   // Each entry takes one element's setting out of her latest step, which cuts it in pieces, and
@@ -53,7 +54,7 @@ pub fn perform(job: Job, pause: Pause, size: Size, does_job: Bool) {
   if not does_job { return }
   for at in 0..calls {
     match pause {
-      :nothing => {}
+      :nothing | :never_sent => {}
       :confirmation => confirm(edit ann)
       :entry => hear(edit ann, marking(0, 3, at))
     }
