@@ -54,7 +54,7 @@ Lengths that don't fit fail with `LengthMismatch`, a sequence of over 2^56 eleme
 ## Good to know
 - **Ties.** Where both sides insert at one place, the winner's elements come first. Where both set or clear one attribute of an element, the winner's setting stands. Everyone has to agree on who wins, so if Ann calls `ann.transform(bob, :ours)`, Bob calls `bob.transform(ann, :theirs)`.
 - **More than two people** need one agreed order of changes, which is what `Server` gives.
-- **Comparisons** come from your types. Elements needn't have one, a key can be anything that a Map takes, and a value needs `==`, which its type can define with `is Equal`. Values that are `==` are treated as interchangeable, so a merge or an undo may leave either one, and "close enough" isn't a safe test. That goes for 0.0 and -0.0 too, so if the sign of zero matters, or a value may be NaN, wrap the float in a type that compares its `bits()`. Attributes are Maps whose order can differ between two equal sequences, so sort the keys before you render or hash them.
+- **Comparisons** come from your types. Elements needn't have one, a key can be anything that a Map takes, and a value needs `==`, which its type can define with `is Equal`. Values that are `==` are treated as interchangeable, so a merge, an undo or a restart may leave either one, and "close enough" isn't a safe test. That goes for 0.0 and -0.0 too, so if the sign of zero matters, or a value may be NaN, wrap the float in a type that compares its `bits()`. Attributes are Maps whose order can differ between two equal sequences, so sort the keys before you render or hash them.
 - **Time.** `compose`, `transform` and `invert` take time in proportion to the steps, inserted elements and attributes that they read and return, however many elements those retain or delete. A result can be much larger than its inputs: a step with m attributes that's cut into n pieces can become n steps with m each. So limit the attributes on a step from someone you don't trust. `apply` also copies the sequence, so to catch up on many changes, compose them first.
 
 ## Editing as a group
@@ -162,9 +162,13 @@ A refusal changes nothing.
   - **A restart that loses an entry.** From "ab", Ann appends "X" and is confirmed. The server is rebuilt without that entry, and Bob inserts "Y" at the start. The server has "Yab", while Ann has "abX". To prevent it, save each entry durably before anyone is given it, or a sequence that includes it, and rebuild from all the entries.
   - **A submission under someone else's id.** They end the same way if someone first submits that "Y" as number 1 under Ann's id. The server takes an id on trust, so check that each submission comes from its id's owner. Never reuse an id, even for the same person after a restart, since reuse isn't always caught.
   - **To recover,** replace the client with a new one, with a new id and the server's sequence and revision, and drop the old one's messages. That loses its undo steps and any edits that the server lacks, so first keep its sequence, for its user to make those again. To find such a client, compare a confirmed one's sequence with the server's at the same revision. If a restart may have lost an entry, replace every client, and drop all messages from before it.
-- **Time.** A submission is transformed past the entries after its revision, and takes no longer for those before. Like every edit, entry and undo, it also copies the sequence. `rebuild` composes its entries in pairs, so its time grows about as n log n in the first sequence plus the entries, wherever they edit. The exception is entries that keep naming many different attributes over a stretch that other entries cut up. It applies those in smaller batches, which can take about n√n. An undo transforms each step that it takes or drops past the changes that have arrived since, and a joined edit transforms its step past those since the edit before. Each such change costs the size of the step, which grows if others keep cutting it in pieces. Joining, undoing or redoing a step takes no longer for the entries that arrived before it began.
+- **Time.** Every edit, submission, entry and undo copies the sequence.
+  - A submission is transformed past the entries after its revision, and takes no longer for those before.
+  - Joining, undoing or redoing a step takes no longer for the entries that arrived before it began. An undo transforms each step that it takes or drops past the changes that have arrived since, and a joined edit transforms its step past only those since the edit before. Each transform costs the size of the step, which grows if others keep cutting it in pieces.
+  - The first `to_send` or `receive` after many unsent edits gathers them up, which takes tens of milliseconds for 100,000.
+  - `rebuild` takes about n log n in the first sequence plus the entries, wherever they edit. Large attributes on a range that many other entries cut up can cost more: about n√n if entries keep naming new keys there, and a comparison for each piece if a key or a value is large and isn't a Text.
 - **Forget only what's saved, and what every client has had,** including those that are offline or still joining. The server can't catch up a client from before its oldest revision. Give that client the entries that you've saved, or start a new one and lose any edits that haven't landed.
-- **Memory.** The server keeps each entry until it's told to forget it. It also keeps a small record of every id that has submitted, so that nothing lands twice. A client keeps all its undo steps, and the changes that have arrived since the oldest. To let those go, wait until it's confirmed, and start a new client from its sequence and revision.
+- **Memory.** The server keeps each entry until it's told to forget it. It also keeps a small record of every id that has submitted, so that nothing lands twice. A client keeps all its undo steps, and the changes that have arrived since the oldest. Until n steps are sent, it also keeps about log n copies of each. To let those go, wait until it's confirmed, and start a new client from its sequence and revision.
 
 ## What's proved
 For a group, the proofs cover the order of entries, the refusals, and each client's keeping in step with the server. **That a group loses nobody's edits is only tested.** No claim says that an entry has its submission's edits, or that a client's unconfirmed edits survive when an entry arrives.
@@ -201,8 +205,8 @@ For a group, the proofs cover the order of entries, the refusals, and each clien
 - If the server has forgotten nothing after a client's revision, what `to_send` then gives isn't refused as `Forgotten`.
 
 **A client**
-- A client keeps in step: its sequence is the server's at its revision, plus its own unconfirmed edits. So once those are all confirmed, it has the server's sequence at that revision. This assumes that the server transforms its submission just as the client did, which is only tested.
-- `to_send` gives all the unsent edits under the next number. It then gives the sent edits under that number, until the client gets its own entry. What it gives is always against the client's revision.
+- A client keeps in step: its sequence is the server's at its revision, plus its own unconfirmed edits. So once those are all confirmed, it has the server's sequence at that revision. That still holds when a step and its undo are left out of what's sent. This assumes that the server transforms its submission just as the client did, which is only tested.
+- `to_send` gives all the unsent edits under the next number, in that the client stays in step with none left unsent. It then gives the sent edits under that number, until the client gets its own entry. What it gives is always against the client's revision.
 - `receive` ignores an entry that it has had, and fails with `OutOfOrder` exactly when one is too early. It fails with `LengthMismatch` only if the entry doesn't fit the server's sequence, and with `IdTaken` only if it has the client's id without its submission's number and lengths.
 - When `receive`, `undo` or `redo` returns a change, that's what it did to the sequence.
 - A client records other people's changes for its undo and redo. Transforming a step past those keeps all that they inserted, and overrides none of their settings. Recording the right changes, and the rest of undo, are only tested.
@@ -221,10 +225,12 @@ The claims are on the functions, the laws that take several calls are in proved.
 
 ## What's only tested
 - **Values with their own `==`.** Merging, composing and undoing are compared with a plain model, for names that ignore case and for floats with NaNs and both zeros (tests/comparisons.tests).
-- **Time.** For every pair of 16 shapes of change, the counted work of `compose`, `transform` and `invert` stays in proportion to their inputs and results (test/proportion.stet). For pairs with few attributes or few steps, doubling the changes multiplies the work of the first two by at most 2.2 (test/growth.stet). test/large.stet runs changes of a million steps under a loose time limit.
+- **Time.** For every pair of 16 shapes of change, with and without a deletion before them, the counted work of `compose`, `transform` and `invert` stays in proportion to their inputs and results (test/proportion.stet). For pairs with few attributes or few steps, doubling the changes multiplies the work of the first two by at most 2.2 (test/growth.stet). test/large.stet runs changes of a million steps under a loose time limit, and test/stalls.stet does the same for long sessions, a restart and large attributes.
 - **A whole group.** Three clients edit, join, undo and redo while messages are lost, repeated and reordered, and the server forgets and is rebuilt. All end with the server's sequence, and each edit lands exactly once, with the entry that its first submission gets from a server that never forgets (tests/server.tests).
 - **Undo and redo.** In those sessions each one agrees with a plain model, no undo removes what someone else inserted, and neither overrides a setting of theirs (tests/undo_model.tests). That a client's `apply`, `to_send`, `undo` and `redo` never panic is only tested too.
-- **A session's length.** The counted work of a submission or an entry doesn't grow with what came before, and nor does that of forgetting an entry, on average (test/sessions.stet).
+- **What's sent.** In those sessions each submission agrees with a plain model (tests/outbox_model.tests). Steps that are undone in time, and undos that are redone in time, leave every entry as an empty edit would (tests/server.tests).
+- **A restart.** The rebuilt sequence agrees with a plain model, and the first bad entry is the one that's refused (tests/rebuilding.tests). For 17 kinds of session, eight times the sequence and the entries at most doubles the counted work for each entry (test/restarts.stet).
+- **A session's length.** The counted work of a submission or an entry doesn't grow with what came before, and nor does that of forgetting an entry, on average (test/sessions.stet). That of joining, undoing and redoing doesn't grow with the entries from before the step (test/backlogs.stet).
 - **Memory.** With five clients and 1,000 elements, a server that keeps its last ten entries peaks at the same 38 KB of heap over a million entries as over a thousand. One that forgets a backlog gives back its room (test/memory.stet).
 - That entries win ties, that `rebuild` accepts a server's own entries and carries on as before, and that a server or a client fails with `TooLong` only for a change that's too long. A server would also fail with it after 2^56 entries, which no test reaches.
 - That changes, submissions and entries survive being sent as JSON.
