@@ -1,7 +1,7 @@
 import changeset {
   BadNumber, Entry, Forgotten, IdTaken, LengthMismatch, Submission, UnknownRevision,
 }
-import ./text { Edit, Editor, Host, Style, page, send, session, settle }
+import ./text { Edit, Editor, Host, Style, page, send, session, settle, settles_on }
 
 type Saved = List<Entry<Char, Style, Text>>
 
@@ -56,13 +56,10 @@ test "case 4: a submission can be against the oldest revision" {
   var (server, ann, bob, _) = forgetful_session()
   var cyd = Editor("cyd", page("abcd"), 2)
   cyd.apply(Edit().retain(1).insert(['X']).retain(3))
-  settle(edit server, edit cyd, edit ann)
-  settle(edit server, edit cyd, edit bob)
+  settles_on(page("Xbcd"), edit server, edit cyd, edit ann)
+  settles_on(page("Xbcd"), edit server, edit cyd, edit bob)
   steps = Edit().insert(['X']).retain(3).steps
   expect server.entries_after(3) == [Entry { revision: 4, client: "cyd", number: 1, steps }]
-  for sequence in [server.sequence, ann.sequence, bob.sequence, cyd.sequence] {
-    expect sequence == page("Xbcd")
-  }
 }
 
 test "case 5: a server carries on after it has forgotten every entry" {
@@ -73,12 +70,9 @@ test "case 5: a server carries on after it has forgotten every entry" {
 
   var cyd = Editor("cyd", page("bcd"), 3)
   cyd.apply(Edit().retain(3).insert(['e']))
-  settle(edit server, edit cyd, edit ann)
-  settle(edit server, edit cyd, edit bob)
-  expect server.sequence == page("bcde") and server.revision() == 4
-  for client in [ann, bob, cyd] {
-    expect client.sequence == page("bcde") and client.revision == 4
-  }
+  settles_on(page("bcde"), edit server, edit cyd, edit ann)
+  settles_on(page("bcde"), edit server, edit cyd, edit bob)
+  expect (server.revision(), ann.revision, bob.revision, cyd.revision) == (4, 4, 4, 4)
 }
 
 test "case 6: a rebuilt server has all the saved entries" {
@@ -132,7 +126,7 @@ test "a lost submission still lands once the entries that its client has had are
   server.forget_up_to(min(ann.revision, bob.revision))
   expect server.submit(delayed) fails Forgotten { revision: 0, oldest: 1 }
 
-  settle(edit server, edit ann, edit bob)
-  expect server.submit(delayed).revision == 2 and server.revision() == 2
-  for sequence in [server.sequence, ann.sequence, bob.sequence] { expect sequence == page("aYXb") }
+  settles_on(page("aYXb"), edit server, edit ann, edit bob)
+  expect server.submit(delayed).revision == 2
+  expect server.sequence == page("aYXb") and server.revision() == 2
 }

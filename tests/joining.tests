@@ -1,4 +1,4 @@
-import ./text { Edit, Editor, Page, clear, page, send, session, set, settle, styled }
+import ./text { Edit, Editor, Page, clear, page, send, session, set, settle, settles_on, styled }
 
 fn append(edit client: Editor, letter: Char, join: Bool = false) {
   client.apply(Edit().retain(client.sequence.size()).insert([letter]), join)
@@ -20,8 +20,7 @@ test "case 5: joined edits go at once, around what someone else put between them
 
   _ = ann.redo()
   expect ann.sequence == page("xQyb")
-  settle(edit server, edit ann, edit bob)
-  for sequence in [server.sequence, ann.sequence, bob.sequence] { expect sequence == page("xQyb") }
+  settles_on(page("xQyb"), edit server, edit ann, edit bob)
 }
 
 test "an edit starts a new step just after an undo or a redo" {

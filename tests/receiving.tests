@@ -1,5 +1,5 @@
 import changeset { Entry, IdTaken, LengthMismatch, OutOfOrder, Submission, TooLong }
-import ./text { Edit, Editor, catch_up, chars, page, send, session, settle }
+import ./text { Edit, Editor, catch_up, chars, page, send, session, settle, settles_on }
 
 fn between(letter: Char) -> Edit { Edit().retain(1).insert([letter]).retain(1) }
 
@@ -19,12 +19,9 @@ test "case 1: three insertions at one place come in the server's order" {
   _ = ann.receive(entries[1])
   expect ann.sequence == page("aYZXb") and not ann.is_confirmed()
   expect ann.receive(entries[2]) is none
-  expect ann.is_confirmed()
+  expect ann.sequence == page("aYZXb") and ann.is_confirmed()
 
-  settle(edit server, edit bob, edit cyd)
-  for sequence in [server.sequence, ann.sequence, bob.sequence, cyd.sequence] {
-    expect sequence == page("aYZXb")
-  }
+  settles_on(page("aYZXb"), edit server, edit bob, edit cyd)
 }
 
 test "cases 2 and 3: a lost entry is made up for, and a newcomer catches up" {
@@ -44,8 +41,7 @@ test "cases 2 and 3: a lost entry is made up for, and a newcomer catches up" {
   catch_up(edit ann, server)
   steps = Edit().retain(2).insert(chars("de")).steps
   expect ann.to_send() == Submission { client: "ann", number: 2, revision: 2, steps }
-  settle(edit server, edit ann, edit bob)
-  for sequence in [server.sequence, ann.sequence, bob.sequence] { expect sequence == page("bcde") }
+  settles_on(page("bcde"), edit server, edit ann, edit bob)
   expect (server.revision(), ann.revision, bob.revision) == (3, 3, 3)
 
   var cyd = Editor("cyd", page("ab"), 0)
@@ -83,8 +79,7 @@ test "a client can start from a later revision" {
   var cyd = Editor("cyd", server.sequence, server.revision())
   expect cyd.receive(first) is none
   cyd.apply(Edit().delete(1).retain(2))
-  settle(edit server, edit ann, edit cyd)
-  for sequence in [server.sequence, ann.sequence, cyd.sequence] { expect sequence == page("Xb") }
+  settles_on(page("Xb"), edit server, edit ann, edit cyd)
 }
 
 test "edits that cancel out are still sent and confirmed" {

@@ -1,6 +1,6 @@
 // The two ways that README.md gives for a group to split with no refusal, and how it recovers.
 import changeset { Submission }
-import ./text { Edit, Editor, Host, page, send, session, settle }
+import ./text { Edit, Editor, Host, page, send, session, settle, settles_on }
 
 test "a confirmed client can differ from the server, until it's replaced" {
   var (server, ann, bob) = session("ab")
@@ -23,6 +23,5 @@ test "a confirmed client can differ from the server, until it's replaced" {
 
   ann = Editor("ann-2", server.sequence, server.revision())
   ann.apply(Edit().retain(3).insert(['X']))
-  settle(edit server, edit ann, edit bob)
-  for sequence in [server.sequence, ann.sequence, bob.sequence] { expect sequence == page("YabX") }
+  settles_on(page("YabX"), edit server, edit ann, edit bob)
 }

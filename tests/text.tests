@@ -38,6 +38,12 @@ pub fn settle(edit server: Host, edit one: Editor, edit other: Editor) {
   }
 }
 
+// Does the same, and expects all three to end up with this page.
+pub fn settles_on(expected: Page, edit server: Host, edit ann: Editor, edit bob: Editor) {
+  settle(edit server, edit ann, edit bob)
+  for sequence in [server.sequence, ann.sequence, bob.sequence] { expect sequence == expected }
+}
+
 // A server with this text at revision 0, and then Ann and Bob.
 pub fn session(text: Str) -> (Host, Editor, Editor) {
   (Host(page(text)), Editor("ann", page(text), 0), Editor("bob", page(text), 0))

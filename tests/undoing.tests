@@ -1,5 +1,7 @@
 import changeset { LengthMismatch }
-import ./text { Edit, Page, catch_up, chars, clear, page, send, session, set, settle, styled }
+import ./text {
+  Edit, Page, catch_up, chars, clear, page, send, session, set, settle, settles_on, styled,
+}
 
 // Each letter has its color, or none for "".
 fn colored(letters: [(Char, Str)]) -> Page {
@@ -48,8 +50,7 @@ test "case 8: an undo loses ties, whether or not its step is confirmed" {
   if is_late { catch_up(edit ann, server) }
   _ = ann.undo()
   expect ann.sequence == page(if is_late { "aXbc" } else { "abc" })
-  settle(edit server, edit ann, edit bob)
-  for sequence in [server.sequence, ann.sequence, bob.sequence] { expect sequence == page("aXbc") }
+  settles_on(page("aXbc"), edit server, edit ann, edit bob)
 }
 
 test "a setting that has reached me stands, even if it's the same as mine" {

@@ -1,10 +1,7 @@
 // Steps that are undone, and undos that are redone, before they're given out for sending.
 import changeset { Entry, LengthMismatch }
-import ./text { Edit, Editor, Host, Page, chars, clear, page, send, session, set, settle, styled }
-
-fn settles_on(expected: Page, edit server: Host, edit ann: Editor, edit bob: Editor) {
-  settle(edit server, edit ann, edit bob)
-  for sequence in [server.sequence, ann.sequence, bob.sequence] { expect sequence == expected }
+import ./text {
+  Edit, Editor, Host, Page, chars, clear, page, send, session, set, settle, settles_on, styled,
 }
 
 test "case 1: a slip that's undone before it's sent spares someone else's work" {
