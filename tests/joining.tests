@@ -71,3 +71,24 @@ test "an attribute that a step set and then set back isn't part of its undo" {
   settle(edit server, edit ann, edit bob)
   expect server.sequence == Page.of(['a'], styled(:color, "blue"))
 }
+
+test "edits that are joined across other people's entries are undone and redone as one" {
+  var (server, ann, bob) = session("")
+  for letter in "aXbYc".chars {
+    if letter is 'X' | 'Y' {
+      append(edit bob, letter)
+    } else {
+      append(edit ann, letter, join: letter != 'a')
+    }
+
+    settle(edit server, edit ann, edit bob)
+  }
+
+  _ = ann.undo()
+  expect ann.sequence == page("XY")
+  expect ann.undo() is none
+  settles_on(page("XY"), edit server, edit ann, edit bob)
+  _ = ann.redo()
+  settles_on(page("aXbYc"), edit server, edit ann, edit bob)
+  expect (server.revision(), ann.revision, bob.revision) == (7, 7, 7)
+}

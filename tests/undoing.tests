@@ -1,4 +1,4 @@
-import changeset { LengthMismatch }
+import changeset { LengthMismatch, Submission }
 import ./text {
   Edit, Page, catch_up, chars, clear, page, send, session, set, settle, settles_on, styled,
 }
@@ -106,4 +106,32 @@ test "a refused edit is no step, and doesn't empty redo" {
   expect ann.apply(Edit().delete(1)) fails LengthMismatch { expected: 1, actual: 0 }
   expect ann.undo() is none
   expect ann.redo() == Edit().insert(chars("hi"))
+}
+
+test "undo removes an insertion that someone else formatted, and redo restores their formatting" {
+  var (server, ann, bob) = session("ab")
+  ann.apply(Edit().retain(2).insert(['x']))
+  settle(edit server, edit ann, edit bob)
+  bob.apply(Edit().retain(2).retain(1, set(:color, "blue")))
+  settle(edit server, edit ann, edit bob)
+
+  _ = ann.undo()
+  settles_on(page("ab"), edit server, edit ann, edit bob)
+  _ = ann.redo()
+  settles_on(colored([('a', ""), ('b', ""), ('x', "blue")]), edit server, edit ann, edit bob)
+}
+
+test "an edit that changes nothing empties redo, and is sent" {
+  var (server, ann, bob) = session("a")
+  ann.apply(Edit().retain(1).insert(['b']))
+  settle(edit server, edit ann, edit bob)
+  _ = ann.undo()
+  settle(edit server, edit ann, edit bob)
+
+  idle = Edit().retain(1)
+  ann.apply(idle)
+  expect ann.redo() is none
+  expect ann.to_send() == Submission { client: "ann", number: 3, revision: 2, steps: idle.steps }
+  settles_on(page("a"), edit server, edit ann, edit bob)
+  expect (server.revision(), ann.revision, bob.revision) == (3, 3, 3)
 }

@@ -115,3 +115,20 @@ test "an entry that's ignored or refused doesn't make a slip count" {
   _ = ann.undo()
   expect ann.to_send()?.steps == Edit().retain(1).steps
 }
+
+test "a redo that's undone before it's sent leaves no trace, whatever arrived before it" {
+  var (server, ann, bob) = session("abc")
+  ann.apply(Edit().retain(1).delete(1).retain(1))
+  settle(edit server, edit ann, edit bob)
+  _ = ann.undo()
+  settle(edit server, edit ann, edit bob)
+  bob.apply(Edit().retain(3).insert(['d']))
+  settle(edit server, edit ann, edit bob)
+
+  expect ann.redo() is not none and ann.undo() is not none
+  coloring = Edit().retain(1).retain(1, set(:color, "blue")).retain(2)
+  bob.apply(coloring)
+  expect ann.to_send()?.steps == Edit().retain(4).steps
+  settles_on(page("abcd").apply(coloring), edit server, edit ann, edit bob)
+  expect (server.revision(), ann.revision, bob.revision) == (5, 5, 5)
+}
