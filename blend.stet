@@ -100,14 +100,6 @@ fn Blend.move_to(edit self, first_at: Size, second_at: Size) {
   @overlap = now
 }
 
-fn setting_at<T, K: Key, V>(steps: [Step<T, K, V>], at: Int, key: K) -> Setting<read V>? {
-  match try steps.get(at) {
-    :retain(_, patch) => if try patch.get(key) is :set(value) { :set(value) } else { :clear }
-    :insert(_, attributes) => :set(try attributes.get(key))
-    :delete(_) => none
-  }
-}
-
 // The keys whose settings may differ between two steps.
 fn differing_keys<T, K: Key + Copy, V>(steps: [Step<T, K, V>], one: Int, other: Int) -> List<K> {
   claim every key: K {
@@ -115,16 +107,6 @@ fn differing_keys<T, K: Key + Copy, V>(steps: [Step<T, K, V>], one: Int, other: 
   }
 
   if one == other { [] } else { keys_at(steps, one) + keys_at(steps, other) }
-}
-
-fn keys_at<T, K: Key + Copy, V>(steps: [Step<T, K, V>], at: Int) -> List<K> {
-  claim every key: K { result.has(key) == (setting_at(steps, at, key) is not none) }
-
-  match steps.get(at) {
-    :retain(_, patch) => patch.keys()
-    :insert(_, attributes) => attributes.keys()
-    else => []
-  }
 }
 
 // Does what `add_retain` does with the blend's patch. If the last step is known to have that patch,
@@ -190,19 +172,6 @@ fn Changeset.add_blended_insert(edit self, elements: [T], edit blend: Blend<T, K
   }
 
   blend.made = @size_after - 1
-}
-
-fn values_set_by<K: Key + Copy, V: Copy>(patch: Patch<K, V>) -> Attributes<K, V> {
-  claim every key: K {
-    identical(result.get(key), value_after(none, patch.get(key)))
-  }
-
-  var attributes = Attributes<K, V>()
-  for key, setting in patch {
-    if setting is :set(value) { attributes[key] = value }
-  }
-
-  attributes
 }
 
 spec fn Blend.is_for(self, rule: Rule, first: [Step<T, K, V>], second: [Step<T, K, V>]) -> Bool {

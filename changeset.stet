@@ -5,7 +5,7 @@
 
 pub module
 
-part blend, compose, invert, meaning, positions, reader, sequence, transform
+part attributes, blend, compose, invert, meaning, positions, reader, sequence, transform
 part chain, client, history, ledger, messages, replay, server, tail
 part proofs/crossing, proofs/lemmas, proofs/merging
 
@@ -141,6 +141,19 @@ pub fn Changeset.delete(take self, count: Size) -> Changeset<T, K, V> fails TooL
   self
 }
 
+// Whether this leaves every element and attribute alone.
+fn Changeset.only_retains(self) -> Bool {
+  claim if result {
+    @size_before == @size_after and every key: K {
+      every index in 0..@size_after {
+        identical(source(@steps, index, key), :retained(index, none))
+      }
+    }
+  }
+
+  @steps.all(step => step is :retain(_, patch) and patch.is_empty())
+}
+
 fn Changeset.check_fits(self, size: Size) fails LengthMismatch {
   if @size_before != size { fail LengthMismatch { expected: @size_before, actual: size } }
 }
@@ -238,12 +251,4 @@ fn Changeset.add_delete(edit self, count: Size) {
   } else {
     @steps.push(:delete(count))
   }
-}
-
-// A plain copy of a Map keeps the room of every entry that it ever had, and so would each piece
-// that its step is later cut into. This one costs only what the Map holds now.
-fn compact<K: Key + Copy, V: Copy>(map: Map<K, V>) -> Map<K, V> {
-  claim same_entries(result, map)
-
-  map.filter((_, _) => true)
 }

@@ -208,18 +208,6 @@ fn effect_and_inverse<T: Copy + Owned, K: Key + Copy + Owned, V: Equal + Copy + 
   (inverse.invert(sequence.apply(change)), inverse)
 }
 
-fn Changeset.only_retains(self) -> Bool {
-  claim if result {
-    @size_before == @size_after and every key: K {
-      every index in 0..@size_after {
-        identical(source(@steps, index, key), :retained(index, none))
-      }
-    }
-  }
-
-  @steps.all(step => step is :retain(_, patch) and patch.is_empty())
-}
-
 spec fn Reversal.is_undisturbed(self) -> Bool { @since.size == 0 and @rest is none }
 
 // Whether reversing the drafts in turn, from this sequence, gives the sequence from before each.

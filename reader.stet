@@ -18,6 +18,14 @@ type Piece<T, K: Key, V> =
   | delete(Size)
   | end
 
+fn Piece.attribute_count(self) -> Size {
+  match self {
+    :retain(_, patch) => patch.size
+    :insert(_, attributes) => attributes.size
+    :delete(_) | :end => 0
+  }
+}
+
 fn Reader.peek(self) -> Piece<T, K, V> {
   claim match (result, @steps.get(@index)) {
     (:retain(count, patch), :retain(whole, its_patch)) =>

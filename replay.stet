@@ -103,11 +103,3 @@ fn Changeset.composes_within(self, next: Changeset<T, K, V>, limit: i128) -> Boo
 
   false
 }
-
-fn Piece.attribute_count(self) -> Size {
-  match self {
-    :retain(_, patch) => patch.size
-    :insert(_, attributes) => attributes.size
-    :delete(_) | :end => 0
-  }
-}
