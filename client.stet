@@ -35,8 +35,8 @@ pub fn Client.new(id: Str, take sequence: Sequence<T, K, V>, revision: Size) -> 
 // Whether the server is known to have all of this client's edits.
 pub fn Client.is_confirmed(self) -> Bool { @sent is none and @unsent.is_empty() }
 
-// Makes an edit of this client's own. It's a new undo step, unless it asks to `join` the step
-// before, which it can't do just after an undo or a redo.
+// Makes an edit of this client's own. It's a new action for undo, unless it asks to `join` the
+// action before, which it can't do just after an undo or a redo.
 pub fn Client.apply(edit self, change: Changeset<T, K, V>, join: Bool = false)
     fails LengthMismatch {
   claim fails == (change.size_before != (old @sequence).size())
@@ -44,10 +44,10 @@ pub fn Client.apply(edit self, change: Changeset<T, K, V>, join: Bool = false)
 
   inverse = change.invert(@sequence)
   spec undoing = inverse.steps
-  if join and @may_join and not @undos.steps.is_empty() {
+  if join and @may_join and not @undos.actions.is_empty() {
     @undos.join(inverse)
   } else {
-    @undos.push(inverse, @draft())
+    @undos.push(inverse, @checkpoint())
   }
 
   @make(change)
@@ -56,8 +56,8 @@ pub fn Client.apply(edit self, change: Changeset<T, K, V>, join: Bool = false)
   @may_join = true
 }
 
-// Reverses this client's latest step that others have left something of, and returns the change as
-// it was applied. It's none if there's nothing to undo.
+// Reverses this client's latest action that others have left something of, and returns the change
+// as it was applied. It's none if there's nothing to undo.
 pub fn Client.undo(edit self) -> Changeset<T, K, V>? {
   claim if result is some(change) {
     @has_made(old self, change)
@@ -65,9 +65,9 @@ pub fn Client.undo(edit self) -> Changeset<T, K, V>? {
     identical(self, Client { ..old self, undos: @undos }) and @keeps_step(old self)
   }
 
-  Taken { change, inverse, draft } = try @undos.pop_live(@sequence)
-  @redos.push(inverse, @draft())
-  @take_back(change, draft) catch _ { panic("a history ends at its sequence") }
+  Reversal { change, inverse, checkpoint } = try @undos.pop_live(@sequence)
+  @redos.push(inverse, @checkpoint())
+  @take_back(change, checkpoint) catch _ { panic("a history ends at its sequence") }
   change
 }
 
@@ -79,23 +79,23 @@ pub fn Client.redo(edit self) -> Changeset<T, K, V>? {
     identical(self, Client { ..old self, redos: @redos }) and @keeps_step(old self)
   }
 
-  Taken { change, inverse, draft } = try @redos.pop_live(@sequence)
-  @undos.push(inverse, @draft())
-  @take_back(change, draft) catch _ { panic("a history ends at its sequence") }
+  Reversal { change, inverse, checkpoint } = try @redos.pop_live(@sequence)
+  @undos.push(inverse, @checkpoint())
+  @take_back(change, checkpoint) catch _ { panic("a history ends at its sequence") }
   change
 }
 
-// The draft for a step that's about to be made.
-fn Client.draft(self) -> Draft<T, K, V> {
-  Draft { unsent: @unsent, sequence: proof_only(@sequence) }
+// The checkpoint for an action that's about to be made.
+fn Client.checkpoint(self) -> Checkpoint<T, K, V> {
+  Checkpoint { unsent: @unsent, sequence: proof_only(@sequence) }
 }
 
-// Applies an undo or a redo. If it reverses a draft, what's unsent goes back to how it was.
-fn Client.take_back(edit self, change: Changeset<T, K, V>, take draft: Draft<T, K, V>?)
+// Applies an undo or a redo. If its action has a checkpoint, what's unsent goes back to how it was.
+fn Client.take_back(edit self, change: Changeset<T, K, V>, take checkpoint: Checkpoint<T, K, V>?)
     fails LengthMismatch | TooLong {
   claim if succeeds { @has_applied(old self, change) }
   claim if succeeds {
-    if old draft is some(earlier) {
+    if old checkpoint is some(earlier) {
       if same_sources(earlier.sequence.content.steps, @sequence.content.steps) {
         @goes_on_from(earlier.unsent, earlier.sequence)
       }
@@ -105,11 +105,11 @@ fn Client.take_back(edit self, change: Changeset<T, K, V>, take draft: Draft<T, 
   }
 
   @may_join = false
-  var unsent = (take draft else return @make(change)).unsent
+  var unsent = (take checkpoint else return @make(change)).unsent
   sequence = @sequence.apply(change)
 
-  // Sending the draft and its reversal would replace elements and settings that others are working
-  // on, so an edit that changes nothing stands in for the two.
+  // Sending the action and its reversal would replace elements and settings that others are
+  // working on, so an edit that changes nothing stands in for the two.
   unsent.push(Changeset<T, K, V>.new().retain(sequence.size()))
   (@sequence, @unsent) = (sequence, unsent)
 }
@@ -148,8 +148,8 @@ pub fn Client.to_send(edit self) -> Submission<T, K, V>? {
   if @sent is none and not @unsent.is_empty() {
     (@sent, @unsent) = (@unsent.composed(), Chain {})
     @number += 1
-    @undos.seal()
-    @redos.seal()
+    @undos.drop_checkpoints()
+    @redos.drop_checkpoints()
   }
 
   sent = try @sent
@@ -249,13 +249,17 @@ fn cross<T: Copy + Owned, K: Key + Copy + Owned, V: Equal + Copy + Owned>(
 }
 
 // Whether this client's sequence is the server's `base`, after its sent and then its unsent edits,
-// and would still be if it took back any of its drafts.
+// and would still be if it went back to any of its checkpoints.
 internal spec fn Client.is_in_step(self, base: Sequence<T, K, V>) -> Bool {
   @sequence.comes_from(base, @sent, @unsent)
     and @undos.leads_back(@sequence)
     and @redos.leads_back(@sequence)
-    and (every draft in @undos.drafts { draft.sequence.comes_from(base, @sent, draft.unsent) })
-    and every draft in @redos.drafts { draft.sequence.comes_from(base, @sent, draft.unsent) }
+    and (every checkpoint in @undos.checkpoints {
+      checkpoint.sequence.comes_from(base, @sent, checkpoint.unsent)
+    })
+    and every checkpoint in @redos.checkpoints {
+      checkpoint.sequence.comes_from(base, @sent, checkpoint.unsent)
+    }
 }
 
 // Whether this sequence is `base`, after `sent` and then `unsent`.

@@ -1,107 +1,118 @@
 part of changeset
 
-// A client's undo steps or its redo steps, oldest first.
+// The actions that a client can undo, or those that it can redo, oldest first.
 //
-// Other people's changes are only noted as they arrive, and a step is transformed past them when
-// it's taken. So an entry takes no longer for a long history.
+// Other people's changes are only noted as they arrive, and an action's reversal is transformed
+// past them when it's needed. So an entry takes no longer for a long history.
 type History<T: Copy + Owned, K: Key + Copy + Owned, V: Equal + Copy + Owned> {
-  steps: List<Reversal<T, K, V>> = [],
+  actions: List<Action<T, K, V>> = [],
 
-  // These are for the last few steps, which nobody else need ever know of.
-  drafts: List<Draft<T, K, V>> = [],
+  // One for each of the last few actions, which can still vanish without a trace. An action loses
+  // its checkpoint once any of it is given out for sending, or someone else's entry arrives.
+  checkpoints: List<Checkpoint<T, K, V>> = [],
 }
 
-// A step is a draft until any of it is given out for sending, or someone else's entry arrives. This
-// has what the client had to send before it, and for claims, the sequence that it had then.
-type Draft<T: Copy + Owned, K: Key + Copy + Owned, V: Equal + Copy + Owned> {
+// What one undo or redo takes back: an edit with those that were joined to it, a redo or an undo.
+type Action<T: Copy + Owned, K: Key + Copy + Owned, V: Equal + Copy + Owned> {
+  // The change that reverses it.
+  reversal: Changeset<T, K, V>,
+
+  // What others did from then until the next action. Their changes are kept apart, since composing
+  // them would move some of their insertions across the action's.
+  since: Deque<Changeset<T, K, V>> = Deque(),
+
+  // If others' changes came between its edits, `reversal` reverses only the edits after those, and
+  // this reverses the rest. They may have cut it in many pieces, which a join shouldn't visit.
+  rest: Changeset<T, K, V>? = none,
+}
+
+// What a client had to send just before an action, and for claims, the sequence that it had then.
+type Checkpoint<T: Copy + Owned, K: Key + Copy + Owned, V: Equal + Copy + Owned> {
   unsent: Chain<T, K, V>,
   sequence: ProofOnly<Sequence<T, K, V>>,
 }
 
-// `change` reverses a step, and `since` is what others did from then until the next step. Those are
-// kept apart, since composing them would move some of their insertions across the step's.
+// How to take back an action now. `change` reverses it in the client's sequence, `inverse` would
+// make it again, and `checkpoint` is the action's, if it still had one.
 type Reversal<T: Copy + Owned, K: Key + Copy + Owned, V: Equal + Copy + Owned> {
   change: Changeset<T, K, V>,
-  since: Deque<Changeset<T, K, V>> = Deque(),
-
-  // If others' changes came between the step's edits, `change` reverses only the edits after those,
-  // and this reverses the rest. They may have cut it in many pieces, which a join shouldn't visit.
-  rest: Changeset<T, K, V>? = none,
-}
-
-// The change that reverses a step in the client's sequence, its inverse, and its draft, if any.
-type Taken<T: Copy + Owned, K: Key + Copy + Owned, V: Equal + Copy + Owned> {
-  change: Changeset<T, K, V>,
   inverse: Changeset<T, K, V>,
-  draft: Draft<T, K, V>?,
+  checkpoint: Checkpoint<T, K, V>?,
 }
 
-fn History.push(edit self, take change: Changeset<T, K, V>, take draft: Draft<T, K, V>) {
-  claim identical(@drafts, old @drafts + [old draft])
-  claim if (old self).leads_back((old draft).sequence) {
+// Adds an action, given the change that reverses it.
+fn History.push(
+  edit self,
+  take reversal: Changeset<T, K, V>,
+  take checkpoint: Checkpoint<T, K, V>,
+) {
+  claim identical(@checkpoints, old @checkpoints + [old checkpoint])
+  claim if (old self).leads_back((old checkpoint).sequence) {
     every after: Sequence<T, K, V> {
-      if (old draft).sequence.is_after(after, (old change).steps) { @leads_back(after) }
+      if (old checkpoint).sequence.is_after(after, (old reversal).steps) { @leads_back(after) }
     }
   }
 
-  @steps.push(Reversal { change })
-  @drafts.push(draft)
+  @actions.push(Action { reversal })
+  @checkpoints.push(checkpoint)
 }
 
-// Adds a change to the latest step, so that it's applied first when that step is reversed.
-fn History.join(edit self, take change: Changeset<T, K, V>) {
-  claim identical(@drafts, old @drafts)
+// Adds an edit to the latest action, given the change that reverses that edit.
+fn History.join(edit self, take reversal: Changeset<T, K, V>) {
+  claim identical(@checkpoints, old @checkpoints)
   claim every before: Sequence<T, K, V> {
     every after: Sequence<T, K, V> {
-      if (old self).leads_back(before) and before.is_after(after, (old change).steps) {
+      if (old self).leads_back(before) and before.is_after(after, (old reversal).steps) {
         @leads_back(after)
       }
     }
   }
 
-  if edit @steps.last() is some(latest) and latest.since.is_empty() {
-    latest.change = change.compose(latest.change) catch _ {
+  if edit @actions.last() is some(latest) and latest.since.is_empty() {
+    latest.reversal = reversal.compose(latest.reversal) catch _ {
       panic("a history's changes fit each other")
     }
   } else {
     rest = @pop()
-    @steps.push(Reversal { change, rest })
+    @actions.push(Action { reversal, rest })
   }
 }
 
-// Makes the drafts ordinary steps, whose reversals are sent like any edit.
-fn History.seal(edit self) { @drafts.clear() }
+// From now on, taking back any of these actions is sent like a new edit.
+fn History.drop_checkpoints(edit self) { @checkpoints.clear() }
 
 // Notes someone else's change, as it was applied to the client's sequence.
 fn History.note(edit self, theirs: Changeset<T, K, V>) {
-  @seal()
-  if edit @steps.last() is some(latest) { latest.since.push_back(theirs) }
+  @drop_checkpoints()
+  if edit @actions.last() is some(latest) { latest.since.push_back(theirs) }
 }
 
-// Removes the latest step, and returns the change that reverses it in the client's sequence. It's
-// none if there's no step, or others have wiped it out.
+// Removes the latest action, and returns the change that reverses it in the client's sequence. It's
+// none if there's no action, or others have wiped it out.
 fn History.pop(edit self) -> Changeset<T, K, V>? {
   claim if result is some(change) {
-    (old @steps).last() is some(step) and step.others_survive(change, step.since.size)
+    (old @actions).last() is some(action) and action.others_survive(change, action.since.size)
   }
 
-  claim identical(@drafts, old @drafts) and @steps.size == max((old @steps).size - 1, 0)
-  claim if (old @steps).last() is some(step) and step.is_undisturbed() {
-    identical(result, if step.change.only_retains() { none } else { some(step.change) })
-      and every at, kept in @steps {
-        identical(kept.change, (old @steps)[at].change)
-          and kept.is_undisturbed() == (old @steps)[at].is_undisturbed()
+  claim identical(@checkpoints, old @checkpoints)
+    and @actions.size == max((old @actions).size - 1, 0)
+  claim if (old @actions).last() is some(action) and action.is_undisturbed() {
+    identical(result, if action.reversal.only_retains() { none } else { some(action.reversal) })
+      and every at, kept in @actions {
+        identical(kept.reversal, (old @actions)[at].reversal)
+          and kept.is_undisturbed() == (old @actions)[at].is_undisturbed()
       }
   }
 
-  var latest = try @steps.pop()
+  var latest = try @actions.pop()
   (change, passed) = latest.catch_up() catch _ {
     panic("a history's changes fit each other, and their elements are all in memory")
   }
 
-  // Their changes now read as if this step had never been made, so they follow the one before. The
-  // ones that weren't passed stay in place, so that dropping a step doesn't cost a visit to each.
-  if edit @steps.last() is some(earlier) {
+  // Their changes now read as if this action had never been made, so they follow the one before.
+  // The ones that weren't passed stay in place, so that dropping an action doesn't cost a visit to
+  // each.
+  if edit @actions.last() is some(earlier) {
     for _ in passed { _ = latest.since.pop_front() }
     for theirs in reverse passed {
       if not theirs.only_retains() { latest.since.push_front(theirs) }
@@ -127,20 +138,20 @@ fn append<T>(edit queue: Deque<T>, take later: Deque<T>) {
 
 // Transforms the change past the others', which win ties, and stops early if nothing is left of it.
 // It also returns those that it passed, as they apply after it.
-fn Reversal.catch_up(self) -> (Changeset<T, K, V>, List<Changeset<T, K, V>>)
+fn Action.catch_up(self) -> (Changeset<T, K, V>, List<Changeset<T, K, V>>)
     fails LengthMismatch | TooLong {
   claim if succeeds {
     @others_survive(result.0, result.1.size)
       and (result.1.size == @since.size or result.0.only_retains())
   }
 
-  claim if succeeds and @is_undisturbed() { identical(result.0, @change) and result.1.size == 0 }
+  claim if succeeds and @is_undisturbed() { identical(result.0, @reversal) and result.1.size == 0 }
 
-  var change = if @rest is some(rest) { @change.compose(rest) } else { @change }
+  var change = if @rest is some(rest) { @reversal.compose(rest) } else { @reversal }
   var passed = List<Changeset<T, K, V>>()
   while passed.size < @since.size and not change.only_retains() {
     invariant passed.size <= @since.size and @others_survive(change, passed.size)
-    invariant if @is_undisturbed() { identical(change, @change) }
+    invariant if @is_undisturbed() { identical(change, @reversal) }
 
     after = change.transform(@since[passed.size], :theirs)
     change = after.ours
@@ -150,11 +161,13 @@ fn Reversal.catch_up(self) -> (Changeset<T, K, V>, List<Changeset<T, K, V>>)
   (change, passed)
 }
 
-// Pops steps until one would change the sequence.
-fn History.pop_live(edit self, sequence: Sequence<T, K, V>) -> Taken<T, K, V>? {
-  claim @drafts.size <= (old @drafts).size and identical(@drafts[..], (old @drafts)[..@drafts.size])
+// Pops actions until one would change the sequence.
+fn History.pop_live(edit self, sequence: Sequence<T, K, V>) -> Reversal<T, K, V>? {
+  claim @checkpoints.size <= (old @checkpoints).size
+    and identical(@checkpoints[..], (old @checkpoints)[..@checkpoints.size])
   claim if result is some(taken) {
-    identical(taken.draft, (old @drafts).get(@drafts.size)) or taken.draft is none
+    identical(taken.checkpoint, (old @checkpoints).get(@checkpoints.size))
+      or taken.checkpoint is none
   }
 
   claim if result is some(taken) {
@@ -163,8 +176,8 @@ fn History.pop_live(edit self, sequence: Sequence<T, K, V>) -> Taken<T, K, V>? {
         sequence.is_after(after, taken.inverse.steps)
           and if (old self).leads_back(sequence) {
             @leads_back(after)
-              and if taken.draft is some(draft) {
-                same_sources(draft.sequence.content.steps, after.content.steps)
+              and if taken.checkpoint is some(checkpoint) {
+                same_sources(checkpoint.sequence.content.steps, after.content.steps)
               }
           }
       }
@@ -173,18 +186,18 @@ fn History.pop_live(edit self, sequence: Sequence<T, K, V>) -> Taken<T, K, V>? {
     @leads_back(sequence)
   }
 
-  while not @steps.is_empty() {
-    invariant @drafts.size <= (old @drafts).size
-      and identical(@drafts[..], (old @drafts)[..@drafts.size])
+  while not @actions.is_empty() {
+    invariant @checkpoints.size <= (old @checkpoints).size
+      and identical(@checkpoints[..], (old @checkpoints)[..@checkpoints.size])
     invariant if (old self).leads_back(sequence) { @leads_back(sequence) }
 
-    draft = @drafts.pop()
+    checkpoint = @checkpoints.pop()
     reversal = @pop() else continue
     (change, inverse) = effect_and_inverse(reversal, sequence) catch _ {
       panic("a history ends at its sequence")
     }
 
-    if not change.only_retains() { return Taken { change, inverse, draft } }
+    if not change.only_retains() { return Reversal { change, inverse, checkpoint } }
   }
 
   none
@@ -208,23 +221,23 @@ fn effect_and_inverse<T: Copy + Owned, K: Key + Copy + Owned, V: Equal + Copy + 
   (inverse.invert(sequence.apply(change)), inverse)
 }
 
-spec fn Reversal.is_undisturbed(self) -> Bool { @since.size == 0 and @rest is none }
+spec fn Action.is_undisturbed(self) -> Bool { @since.size == 0 and @rest is none }
 
-// Whether reversing the drafts in turn, from this sequence, gives the sequence from before each.
+// Whether reversing the latest actions in turn, from this sequence, leads to each one's checkpoint.
 spec fn History.leads_back(self, sequence: Sequence<T, K, V>) -> Bool {
-  @drafts.size <= @steps.size and every at, draft in @drafts {
-    step = @steps[@steps.size - @drafts.size + at]
-    step.is_undisturbed()
-      and if at + 1 < @drafts.size {
-        draft.sequence.is_after(@drafts[at + 1].sequence, step.change.steps)
+  @checkpoints.size <= @actions.size and every at, checkpoint in @checkpoints {
+    action = @actions[@actions.size - @checkpoints.size + at]
+    action.is_undisturbed()
+      and if at + 1 < @checkpoints.size {
+        checkpoint.sequence.is_after(@checkpoints[at + 1].sequence, action.reversal.steps)
       } else {
-        draft.sequence.is_after(sequence, step.change.steps)
+        checkpoint.sequence.is_after(sequence, action.reversal.steps)
       }
   }
 }
 
 // Where an element comes from, and what was done to it, in the first `count` changes of `since`.
-spec fn Reversal.source(self, count: Int, index: Int, key: K) -> Source<T, V> {
+spec fn Action.source(self, count: Int, index: Int, key: K) -> Source<T, V> {
   decreases count
 
   if not 0 < count <= @since.size { return :retained(index, none) }
@@ -235,7 +248,7 @@ spec fn Reversal.source(self, count: Int, index: Int, key: K) -> Source<T, V> {
 
 // Whether a change that follows those keeps all that they inserted, as it is, and overrides none of
 // their settings.
-spec fn Reversal.others_survive(self, change: Changeset<T, K, V>, count: Int) -> Bool {
+spec fn Action.others_survive(self, change: Changeset<T, K, V>, count: Int) -> Bool {
   every key: K {
     (every index in 0..change.size_before {
       retains(change.steps, index) or @source(count, index, key) is :retained(_, _)

@@ -38,7 +38,7 @@ fn main() {
   var ann = Editor("ann-1", server.sequence, server.revision())
   var bob = Editor("bob-1", server.sequence, server.revision())
 
-  // Ann adds two tracks as one undo step, while Bob adds one at the same place.
+  // Ann adds two tracks as one action, while Bob adds one at the same place.
   ann.apply(Edit().retain(1).insert(["Ember"]).retain(1))
   ann.apply(Edit().retain(2).insert(["Tide"]).retain(1), join: true)
   bob.apply(Edit().retain(1).insert(["Drift"]).retain(1))

@@ -15,12 +15,12 @@ const calls = 10
 const max_growth = 1.1
 
 pub type Job =
-  | joining     // Joined edits, in a step that began after the backlog.
-  | joining_on  // The same, where the backlog came in the step, before its last joined edit.
-  | undoing     // Undos of steps that began after the backlog.
+  | joining     // Joined edits, in an action that began after the backlog.
+  | joining_on  // The same, where the backlog came in the action, before its last joined edit.
+  | undoing     // Undos of actions that began after the backlog.
   | redoing     // Redos of undos that were made after it, with one from before it still to redo.
 
-// What happens between one call and the next. With `never_sent`, not even her early steps were
+// What happens between one call and the next. With `never_sent`, not even her early actions were
 // sent.
 pub type Pause = nothing | never_sent | confirmation | entry
 
@@ -35,8 +35,9 @@ pub fn perform(job: Job, pause: Pause, size: Size, does_job: Bool) {
     if pause != :never_sent { confirm(edit ann) }
   }
 
-  // Each entry takes one element's setting out of her latest step, which cuts it in pieces, and
-  // leaves the sequence as it was. But a new entry has to pass each piece of a step that's joined.
+  // Each entry takes one element's setting out of her latest action, which cuts it in pieces, and
+  // leaves the sequence as it was. But a new entry has to pass each piece of an action that's
+  // joined.
   cuts = job != :redoing and not (job == :joining_on and pause == :entry)
   for at in 0..size {
     hear(edit ann, marking(if cuts { 2 * at + 1 } else { 1 }, 0, 0))
@@ -61,7 +62,7 @@ pub fn perform(job: Job, pause: Pause, size: Size, does_job: Bool) {
 
     match job {
       :joining | :joining_on => ann.apply(marking(0, 2, at), join: true)
-      :undoing => _ = ann.undo() else panic("she has made as many steps")
+      :undoing => _ = ann.undo() else panic("she has made as many actions")
       :redoing => _ = ann.redo() else panic("she has made as many undos")
     }
   }

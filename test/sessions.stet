@@ -20,8 +20,8 @@ pub type Job =
   | submitting     // New submissions and old repeats, after many entries from one client.
   | crowded        // The same, where those entries are each from a different client.
   | forgetting     // Forgetting many entries, one at a time.
-  | receiving      // Entries, for a client that has many undo steps.
-  | after_wiping   // An undo, after someone deleted every step's element at once and typed on.
+  | receiving      // Entries, for a client that has many actions to undo.
+  | after_wiping   // An undo, after someone deleted every action's element at once and typed on.
   | after_erasing  // An undo, after they deleted those one at a time from the end.
 
 // Sets up a session of this size, and then does the job or leaves it out.
@@ -68,7 +68,7 @@ pub fn perform(job: Job, size: Size, does_job: Bool) {
         )
       }
 
-      if does_job and client.undo() is not none { panic("every step was wiped out") }
+      if does_job and client.undo() is not none { panic("every action was wiped out") }
     }
   }
 }
@@ -87,7 +87,7 @@ fn main() {
     units = sizes.map(size => {
       work = report.work([job.name, "{size}", "true"]) - report.work([job.name, "{size}", "false"])
 
-      // These drop every entry or step, so their work is counted for each.
+      // These drop every entry or action, so their work is counted for each.
       if job is :forgetting | :after_wiping | :after_erasing { work / size } else { work }
     })
 

@@ -28,7 +28,7 @@ fn type_after_many_entries() {
   })
 
   _ = ann.undo()
-  if ann.sequence.elements() != numbers(1000) { fail error.other("the typing wasn't one step") }
+  if ann.sequence.elements() != numbers(1000) { fail error.other("the typing wasn't one action") }
 }
 
 fn join_between_entries() {

@@ -23,7 +23,7 @@ test "case 5: joined edits go at once, around what someone else put between them
   settles_on(page("xQyb"), edit server, edit ann, edit bob)
 }
 
-test "an edit starts a new step just after an undo or a redo" {
+test "an edit starts a new action just after an undo or a redo" {
   var (_, ann, _) = session("")
   append(edit ann, 'a', join: true)
   append(edit ann, 'b')
@@ -38,7 +38,7 @@ test "an edit starts a new step just after an undo or a redo" {
   expect ann.sequence == page(if redoes { "ab" } else { "a" })
 }
 
-test "an edit joins the step before, even if others have wiped that out" {
+test "an edit joins the action before, even if others have wiped that out" {
   var (server, ann, bob) = session("")
   append(edit ann, 'a')
   append(edit ann, 'b')
@@ -59,7 +59,7 @@ test "joined edits that cancel out leave nothing to undo" {
   expect ann.undo() == Edit().delete(1)
 }
 
-test "an attribute that a step set and then set back isn't part of its undo" {
+test "an attribute that an action set and then set back isn't part of its undo" {
   var (server, ann, bob) = session("a")
   ann.apply(Edit().retain(1, set(:color, "red")))
   ann.apply(Edit().retain(1, clear(:color)).insert(['b']), join: true)

@@ -8,14 +8,14 @@ pub data Outbox {
   // The edits, undos and redos that are to be sent, in order.
   unsent: List<Change> = [],
 
-  // What `unsent` would be without the step at this place in this stack. Only a step that can still
-  // vanish is here.
+  // What `unsent` would be without the action at this place in this stack. Only an action that can
+  // still vanish is here.
   without: Map<(Direction, Int), List<Change>> = Map(),
 }
 
 // In these two, `stacks` are as the change left them.
-pub fn Outbox.edits(edit self, change: Change, is_new_step: Bool, stacks: Stacks) {
-  if is_new_step { @without[(:undo, stacks.undos.size - 1)] = @unsent }
+pub fn Outbox.edits(edit self, change: Change, is_new_action: Bool, stacks: Stacks) {
+  if is_new_action { @without[(:undo, stacks.undos.size - 1)] = @unsent }
   @unsent.push(change)
 }
 

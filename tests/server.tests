@@ -109,9 +109,9 @@ fn Group.make(edit self, person: Person, moves: [Move], join: Bool) {
   change = change_for(before.size(), moves, @edit_count)
   client.apply(change, join)
   edit stacks = @stacks[Int(person)]
-  step_count = stacks.undos.size
+  action_count = stacks.undos.size
   stacks.edits(before, change, join)
-  @outboxes[Int(person)].edits(change, stacks.undos.size > step_count, stacks)
+  @outboxes[Int(person)].edits(change, stacks.undos.size > action_count, stacks)
   @marks[Int(person)].follow(change, client.sequence, :my_edit)
   @inserted.add_all(only_in(client.sequence, before))
   @deleted.add_all(only_in(before, client.sequence))
@@ -215,9 +215,9 @@ test "the same holds in a long session" (edits: [List<Move>; 8], has_undo: Bool,
   }))
 }
 
-// The harm, judged without the models: after any session, Ann makes some steps and undoes them, or
-// undoes some and redoes them. Every entry has to be just as if she had made an empty edit.
-test "steps that are taken back at once leave no trace" (
+// The harm, judged without the models: after any session, Ann makes some actions and undoes them,
+// or undoes some and redoes them. Every entry has to be just as if she had made an empty edit.
+test "actions that are taken back at once leave no trace" (
   events: List<Event>,
   slips: List<(List<Move>, Bool)>,
 ) {
@@ -228,7 +228,7 @@ test "steps that are taken back at once leave no trace" (
   var count = 0
   if each(Direction.undo, :redo) == :undo {
     for (moves, join) in slips {
-      // Each edit inserts something, so no step is dropped.
+      // Each edit inserts something, so no action is dropped.
       ann.apply(change_for(ann.sequence.size(), moves + [:add(1, Map())], -1), join and count > 0)
       if not join or count == 0 { count += 1 }
     }

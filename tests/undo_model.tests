@@ -5,7 +5,7 @@ import ./model { Cell, Change, Label, cells_of }
 type Shared = Sequence<Int, Label, Bool>
 pub type Direction = undo | redo
 
-// The rules, done plainly: every step is transformed as each change arrives.
+// The rules, done plainly: every action is transformed as each change arrives.
 pub data Stacks { undos: List<Change> = [], redos: List<Change> = [], may_join: Bool = false }
 
 pub fn Stacks.edits(edit self, before: Shared, change: Change, join: Bool) {
@@ -29,10 +29,10 @@ fn pass_through(edit stack: List<Change>, take change: Change) {
 // Returns the sequence that an undo or a redo should leave, or none if it should find nothing.
 pub fn Stacks.reverses(edit self, before: Shared, direction: Direction) -> Shared? {
   loop {
-    step = try if direction == :undo { @undos.pop() } else { @redos.pop() }
-    after = before.apply(step)
-    if after == before and step.steps.all(each => each is :retain(_, _)) { continue }
-    inverse = step.invert(before)
+    reversal = try if direction == :undo { @undos.pop() } else { @redos.pop() }
+    after = before.apply(reversal)
+    if after == before and reversal.steps.all(each => each is :retain(_, _)) { continue }
+    inverse = reversal.invert(before)
     if direction == :undo { @redos.push(inverse) } else { @undos.push(inverse) }
     @may_join = false
     return after
@@ -40,7 +40,7 @@ pub fn Stacks.reverses(edit self, before: Shared, direction: Direction) -> Share
 }
 
 // The harm that an undo must never do. This has a Mark for each element of the client's sequence,
-// and knows nothing of steps or of transforming.
+// and knows nothing of actions or of transforming.
 pub type Marks { marks: List<Mark> }
 
 // Once someone else has set a label, it may only have their value or one that I've given it since.

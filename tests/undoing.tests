@@ -23,7 +23,7 @@ test "case 6: undo and redo leave someone else's later setting alone" {
   expect ann.sequence == colored([('a', "red"), ('b', "blue")])
 }
 
-test "case 7: a step that others have wiped out is dropped" {
+test "case 7: an action that others have wiped out is dropped" {
   var (server, ann, bob) = session("ab")
   ann.apply(Edit().insert(['x']).retain(2))
   ann.apply(Edit().retain(3).insert(['y']))
@@ -39,7 +39,7 @@ test "case 7: a step that others have wiped out is dropped" {
   expect ann.sequence == page("abz")
 }
 
-test "case 8: an undo loses ties, whether or not its step is confirmed" {
+test "case 8: an undo loses ties, whether or not its action is confirmed" {
   var (server, ann, bob) = session("abc")
   ann.apply(Edit().retain(1).delete(1).retain(1))
   _ = bob.receive(send(edit ann, edit server))
@@ -99,7 +99,7 @@ test "a deleted element comes back as it was last seen" {
   expect ann.sequence == colored([('a', if has_seen { "blue" } else { "" })])
 }
 
-test "a refused edit is no step, and doesn't empty redo" {
+test "a refused edit is no action, and doesn't empty redo" {
   var (_, ann, _) = session("")
   ann.apply(Edit().insert(chars("hi")))
   _ = ann.undo()

@@ -1,4 +1,4 @@
-// Steps that are undone, and undos that are redone, before they're given out for sending.
+// Actions that are undone, and undos that are redone, before they're given out for sending.
 import changeset { Entry, LengthMismatch }
 import ./text {
   Edit, Editor, Host, Page, chars, clear, page, send, session, set, settle, settles_on, styled,
@@ -76,7 +76,7 @@ test "case 5: after someone else's entry, or once it's given out, an undo is a n
   settles_on(page("abc"), edit server, edit ann, edit bob)
 }
 
-test "a step is sent with its undo if any of it was given out" {
+test "an action is sent with its undo if any of it was given out" {
   var (server, ann, _) = session("ab")
   ann.apply(Edit().delete(1).retain(1))
   _ = ann.receive(send(edit ann, edit server))
@@ -85,7 +85,7 @@ test "a step is sent with its undo if any of it was given out" {
   expect ann.to_send()?.steps == Edit().insert(chars("ab")).delete(1).steps
 }
 
-test "a step that's undone and redone is sent as it was first made" {
+test "an action that's undone and redone is sent as it was first made" {
   var (_, ann, _) = session("ab")
   change = Edit().retain(1, clear(:bold)).delete(1)
   ann.apply(change)
@@ -94,7 +94,7 @@ test "a step that's undone and redone is sent as it was first made" {
   expect ann.to_send()?.steps == change.steps
 }
 
-test "a dropped step is still sent, unless the undo takes back an unsent step before it" {
+test "a dropped action is still sent, unless the undo takes back an unsent action before it" {
   var (_, ann, _) = session("a")
   has_slip = each(false, true)
   if has_slip { ann.apply(Edit().insert(['b']).delete(1)) }
