@@ -73,7 +73,8 @@ fn History.join(edit self, take reversal: Changeset<T, K, V>) {
       panic("a history's changes fit each other")
     }
   } else {
-    rest = @pop()
+    // Others' changes came between, so the action is made anew, with its earlier edits as `rest`.
+    rest = if @actions.pop() is some(earlier) { @catch_up(earlier) } else { none }
     @actions.push(Action { reversal, rest })
   }
 }
@@ -87,81 +88,7 @@ fn History.note(edit self, theirs: Changeset<T, K, V>) {
   if edit @actions.last() is some(latest) { latest.since.push_back(theirs) }
 }
 
-// Removes the latest action, and returns the change that reverses it in the client's sequence. It's
-// none if there's no action, or others have wiped it out.
-fn History.pop(edit self) -> Changeset<T, K, V>? {
-  claim if result is some(change) {
-    (old @actions).last() is some(action) and action.others_survive(change, action.since.size)
-  }
-
-  claim identical(@checkpoints, old @checkpoints)
-    and @actions.size == max((old @actions).size - 1, 0)
-  claim if (old @actions).last() is some(action) and action.is_undisturbed() {
-    identical(result, if action.reversal.only_retains() { none } else { some(action.reversal) })
-      and every at, kept in @actions {
-        identical(kept.reversal, (old @actions)[at].reversal)
-          and kept.is_undisturbed() == (old @actions)[at].is_undisturbed()
-      }
-  }
-
-  var latest = try @actions.pop()
-  (change, passed) = latest.catch_up() catch _ {
-    panic("a history's changes fit each other, and their elements are all in memory")
-  }
-
-  // Their changes now read as if this action had never been made, so they follow the one before.
-  // The ones that weren't passed stay in place, so that dropping an action doesn't cost a visit to
-  // each.
-  if edit @actions.last() is some(earlier) {
-    for _ in passed { _ = latest.since.pop_front() }
-    for theirs in reverse passed {
-      if not theirs.only_retains() { latest.since.push_front(theirs) }
-    }
-
-    append(edit earlier.since, take latest.since)
-  }
-
-  if change.only_retains() { none } else { change }
-}
-
-// Moves only the items of the shorter queue, since either may hold a whole session's changes.
-fn append<T>(edit queue: Deque<T>, take later: Deque<T>) {
-  claim queue.size == (old queue).size + (old later).size
-
-  if later.size <= queue.size {
-    while later.pop_front() is some(item) { queue.push_back(item) }
-  } else {
-    while queue.pop_back() is some(item) { later.push_front(item) }
-    queue = later
-  }
-}
-
-// Transforms the change past the others', which win ties, and stops early if nothing is left of it.
-// It also returns those that it passed, as they apply after it.
-fn Action.catch_up(self) -> (Changeset<T, K, V>, List<Changeset<T, K, V>>)
-    fails LengthMismatch | TooLong {
-  claim if succeeds {
-    @others_survive(result.0, result.1.size)
-      and (result.1.size == @since.size or result.0.only_retains())
-  }
-
-  claim if succeeds and @is_undisturbed() { identical(result.0, @reversal) and result.1.size == 0 }
-
-  var change = if @rest is some(rest) { @reversal.compose(rest) } else { @reversal }
-  var passed = List<Changeset<T, K, V>>()
-  while passed.size < @since.size and not change.only_retains() {
-    invariant passed.size <= @since.size and @others_survive(change, passed.size)
-    invariant if @is_undisturbed() { identical(change, @reversal) }
-
-    after = change.transform(@since[passed.size], :theirs)
-    change = after.ours
-    passed.push(after.theirs)
-  }
-
-  (change, passed)
-}
-
-// Pops actions until one would change the sequence.
+// Pops actions until reversing one would change the sequence, and returns how to reverse that one.
 fn History.pop_live(edit self, sequence: Sequence<T, K, V>) -> Reversal<T, K, V>? {
   claim @checkpoints.size <= (old @checkpoints).size
     and identical(@checkpoints[..], (old @checkpoints)[..@checkpoints.size])
@@ -186,21 +113,97 @@ fn History.pop_live(edit self, sequence: Sequence<T, K, V>) -> Reversal<T, K, V>
     @leads_back(sequence)
   }
 
-  while not @actions.is_empty() {
+  loop {
     invariant @checkpoints.size <= (old @checkpoints).size
       and identical(@checkpoints[..], (old @checkpoints)[..@checkpoints.size])
     invariant if (old self).leads_back(sequence) { @leads_back(sequence) }
 
-    checkpoint = @checkpoints.pop()
-    reversal = @pop() else continue
+    (action, checkpoint) = try @pop()
+    reversal = @catch_up(action) else continue
     (change, inverse) = effect_and_inverse(reversal, sequence) catch _ {
       panic("a history ends at its sequence")
     }
 
     if not change.only_retains() { return Reversal { change, inverse, checkpoint } }
   }
+}
 
-  none
+// Removes the latest action, along with its checkpoint if it has one.
+fn History.pop(edit self) -> (Action<T, K, V>, Checkpoint<T, K, V>?)? {
+  action = try @actions.pop()
+  (action, @checkpoints.pop())
+}
+
+// Takes the action that was just removed, and returns the change that reverses it in the client's
+// sequence, or none if others have wiped it out. The action before it inherits their changes.
+fn History.catch_up(edit self, take action: Action<T, K, V>) -> Changeset<T, K, V>? {
+  spec removed = old action
+
+  claim if result is some(change) { removed.others_survive(change, removed.since.size) }
+  claim identical(@checkpoints, old @checkpoints) and @actions.size == (old @actions).size
+  claim if removed.is_undisturbed() {
+    identical(result, if removed.reversal.only_retains() { none } else { some(removed.reversal) })
+      and every at, kept in @actions {
+        identical(kept.reversal, (old @actions)[at].reversal)
+          and kept.is_undisturbed() == (old @actions)[at].is_undisturbed()
+      }
+  }
+
+  (change, passed) = action.transformed() catch _ {
+    panic("a history's changes fit each other, and their elements are all in memory")
+  }
+
+  if edit @actions.last() is some(earlier) { earlier.inherit(take action.since, passed) }
+  if change.only_retains() { none } else { change }
+}
+
+// Transforms the reversal past the others' changes, which win ties, and stops early if nothing is
+// left of it. It also returns those that it passed, as they apply after it.
+fn Action.transformed(self) -> (Changeset<T, K, V>, List<Changeset<T, K, V>>)
+    fails LengthMismatch | TooLong {
+  claim if succeeds {
+    @others_survive(result.0, result.1.size)
+      and (result.1.size == @since.size or result.0.only_retains())
+  }
+
+  claim if succeeds and @is_undisturbed() { identical(result.0, @reversal) and result.1.size == 0 }
+
+  var change = if @rest is some(rest) { @reversal.compose(rest) } else { @reversal }
+  var passed = List<Changeset<T, K, V>>()
+  while passed.size < @since.size and not change.only_retains() {
+    invariant passed.size <= @since.size and @others_survive(change, passed.size)
+    invariant if @is_undisturbed() { identical(change, @reversal) }
+
+    after = change.transform(@since[passed.size], :theirs)
+    change = after.ours
+    passed.push(after.theirs)
+  }
+
+  (change, passed)
+}
+
+// Takes on the others' changes from `since` the next action, which is gone. The first few are
+// replaced by `passed`, which read as if that action had never been made. The rest stay in place,
+// so that dropping an action doesn't cost a visit to each.
+fn Action.inherit(edit self, take since: Deque<Changeset<T, K, V>>, passed: [Changeset<T, K, V>]) {
+  for _ in passed { _ = since.pop_front() }
+  for theirs in reverse passed {
+    if not theirs.only_retains() { since.push_front(theirs) }
+  }
+
+  append(edit @since, since)
+}
+
+// Moves only the items of the shorter queue, since either may hold a whole session's changes.
+fn append<T>(edit queue: Deque<T>, take later: Deque<T>) {
+  claim queue.size == (old queue).size + (old later).size
+
+  if later.size <= queue.size {
+    while later.pop_front() is some(item) { queue.push_back(item) }
+  } else {
+    while queue.pop_back() is some(item) { later.push_front(item) }
+    queue = later
+  }
 }
 
 // Joined edits may set an attribute and then set it back. Their undo mustn't set it at all, or it
