@@ -40,7 +40,8 @@ pub fn Client.is_confirmed(self) -> Bool { @sent is none and @unsent.is_empty() 
 pub fn Client.apply(edit self, change: Changeset<T, K, V>, join: Bool = false)
     fails LengthMismatch {
   claim fails == (change.size_before != (old @sequence).size())
-  claim if fails { identical(self, old self) } else { @has_made(old self, change) }
+  claim if fails { identical(self, old self) } else { @has_applied(old self, change) }
+  claim @keeps_step(old self)
 
   inverse = change.invert(@sequence)
   spec undoing = inverse.steps
@@ -50,7 +51,7 @@ pub fn Client.apply(edit self, change: Changeset<T, K, V>, join: Bool = false)
     @undos.push(inverse, @checkpoint())
   }
 
-  @make(change)
+  @apply_and_queue(change)
   prove (old @sequence).is_after(@sequence, undoing)
   @redos = History {}
   @may_join = true
@@ -60,28 +61,50 @@ pub fn Client.apply(edit self, change: Changeset<T, K, V>, join: Bool = false)
 // as it was applied. It's none if there's nothing to undo.
 pub fn Client.undo(edit self) -> Changeset<T, K, V>? {
   claim if result is some(change) {
-    @has_made(old self, change)
+    @has_applied(old self, change)
   } else {
-    identical(self, Client { ..old self, undos: @undos }) and @keeps_step(old self)
+    identical(self, Client { ..old self, undos: @undos })
   }
 
-  Reversal { change, inverse, checkpoint } = try @undos.pop_live(@sequence)
-  @redos.push(inverse, @checkpoint())
-  @take_back(change, checkpoint) catch _ { panic("a history ends at its sequence") }
-  change
+  claim @keeps_step(old self)
+
+  @take_back(:undo)
 }
 
 // Reverses the latest undo in the same way. It's none if there's nothing to redo.
 pub fn Client.redo(edit self) -> Changeset<T, K, V>? {
   claim if result is some(change) {
-    @has_made(old self, change)
+    @has_applied(old self, change)
   } else {
-    identical(self, Client { ..old self, redos: @redos }) and @keeps_step(old self)
+    identical(self, Client { ..old self, redos: @redos })
   }
 
-  Reversal { change, inverse, checkpoint } = try @redos.pop_live(@sequence)
-  @undos.push(inverse, @checkpoint())
-  @take_back(change, checkpoint) catch _ { panic("a history ends at its sequence") }
+  claim @keeps_step(old self)
+
+  @take_back(:redo)
+}
+
+type Direction = undo | redo
+
+// Reverses the latest action in one history, and records doing so as an action in the other.
+fn Client.take_back(edit self, direction: Direction) -> Changeset<T, K, V>? {
+  edit history = if direction == :undo { @undos } else { @redos }
+  Reversal { change, inverse, checkpoint } = try history.pop_live(@sequence)
+
+  now = @checkpoint()
+  edit opposite = if direction == :undo { @redos } else { @undos }
+  opposite.push(inverse, now)
+
+  {
+    match take checkpoint {
+      none => @apply_and_queue(change)
+      some(earlier) => @apply_and_rewind(change, earlier)
+    }
+  } catch _ {
+    panic("a history ends at its sequence")
+  }
+
+  @may_join = false
   change
 }
 
@@ -90,38 +113,37 @@ fn Client.checkpoint(self) -> Checkpoint<T, K, V> {
   Checkpoint { unsent: @unsent, sequence: proof_only(@sequence) }
 }
 
-// Applies an undo or a redo. If its action has a checkpoint, what's unsent goes back to how it was.
-fn Client.take_back(edit self, change: Changeset<T, K, V>, take checkpoint: Checkpoint<T, K, V>?)
-    fails LengthMismatch | TooLong {
-  claim if succeeds { @has_applied(old self, change) }
-  claim if succeeds {
-    if old checkpoint is some(earlier) {
-      if same_sources(earlier.sequence.content.steps, @sequence.content.steps) {
-        @goes_on_from(earlier.unsent, earlier.sequence)
-      }
-    } else {
-      @goes_on_from(old @unsent, old @sequence)
-    }
-  }
-
-  @may_join = false
-  var unsent = (take checkpoint else return @make(change)).unsent
-  sequence = @sequence.apply(change)
-
-  // Sending the action and its reversal would replace elements and settings that others are
-  // working on, so an edit that changes nothing stands in for the two.
-  unsent.push(Changeset<T, K, V>.new().retain(sequence.size()))
-  (@sequence, @unsent) = (sequence, unsent)
-}
-
 // Applies an edit, an undo or a redo, and keeps it for sending.
-fn Client.make(edit self, change: Changeset<T, K, V>) fails LengthMismatch {
+fn Client.apply_and_queue(edit self, change: Changeset<T, K, V>) fails LengthMismatch {
   claim if succeeds {
     @has_applied(old self, change) and @goes_on_from(old @unsent, old @sequence)
   }
 
   @sequence = @sequence.apply(change)
   @unsent.push(change)
+}
+
+// Applies an undo or a redo of an action that nobody else knows of, and puts what's unsent back to
+// how it was at that action's checkpoint.
+fn Client.apply_and_rewind(
+  edit self,
+  change: Changeset<T, K, V>,
+  take checkpoint: Checkpoint<T, K, V>,
+) fails LengthMismatch | TooLong {
+  spec earlier = old checkpoint
+
+  claim if succeeds { @has_applied(old self, change) }
+  claim if succeeds and same_sources(earlier.sequence.content.steps, @sequence.content.steps) {
+    @goes_on_from(earlier.unsent, earlier.sequence)
+  }
+
+  var unsent = take checkpoint.unsent
+  sequence = @sequence.apply(change)
+
+  // Sending the action and its reversal would replace elements and settings that others are working
+  // on, so an edit that changes nothing stands in for the two.
+  unsent.push(Changeset<T, K, V>.new().retain(sequence.size()))
+  (@sequence, @unsent) = (sequence, unsent)
 }
 
 // Returns all the unsent edits as one submission, and then the same edits under the same number
@@ -315,10 +337,6 @@ spec fn Client.has_applied(self, before: Client<T, K, V>, change: Changeset<T, K
     and not @unsent.is_empty()
     and identical(@sent, before.sent)
     and @number == before.number
-}
-
-spec fn Client.has_made(self, before: Client<T, K, V>, change: Changeset<T, K, V>) -> Bool {
-  @has_applied(before, change) and @keeps_step(before)
 }
 
 // Whether this client's unsent edits give its sequence, wherever these others gave that one.
