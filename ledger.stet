@@ -3,14 +3,14 @@ part of changeset
 // A server's entries, apart from the sequence that they make.
 type Ledger<T: Copy + Owned, K: Key + Copy + Owned, V: Equal + Copy + Owned> {
   // The number of elements in that sequence.
-  length: Size,
+  sequence_size: Size,
 
-  // The item at `at` took the sequence from revision `at` to the next.
+  // The item at index `at` took the sequence from revision `at` to the next.
   log: Tail<Landed<T, K, V>> = Tail {},
 
   // Where each client's submissions are in the log, in order, so that none takes a search. Of its
-  // forgotten ones, only the latest keeps its place.
-  places: Map<Text, Tail<Size>> = Map(),
+  // forgotten ones, only the latest keeps its index.
+  indexes: Map<Text, Tail<Size>> = Map(),
 }
   // No submission lands twice, even if its entry has been forgotten.
   claim every later in 0..@log.all.size {
@@ -20,33 +20,32 @@ type Ledger<T: Copy + Owned, K: Key + Copy + Owned, V: Equal + Copy + Owned> {
   }
 
   claim every at, landed in @log.all {
-    @places.get(landed.client) is some(places)
-      and 1 <= landed.number <= places.all.size
-      and places.all[landed.number - 1] == at
+    @indexes.get(landed.client) is some(indexes)
+      and 1 <= landed.number <= indexes.all.size
+      and indexes.all[landed.number - 1] == at
   }
 
-  claim every client, places in @places {
-    every index, at in places.all {
-      at < @log.all.size and @log.all[at].is_for(client, index + 1)
-    }
+  claim every client, indexes in @indexes {
+    every nth, at in indexes.all { at < @log.all.size and @log.all[at].is_for(client, nth + 1) }
   }
 
   // A client's submissions land in the order of their numbers.
-  claim every _, places in @places {
-    places.all.size <= @log.all.size and every later in 0..places.all.size {
-      every index in 0..later { places.all[index] < places.all[later] }
+  claim every _, indexes in @indexes {
+    indexes.all.size <= @log.all.size and every later in 0..indexes.all.size {
+      every earlier in 0..later { indexes.all[earlier] < indexes.all[later] }
     }
   }
 
-  // A client's first kept place is its number 1's, or else that of a forgotten entry.
-  claim every _, places in @places {
-    places.start < places.all.size and (places.start == 0 or places.all[places.start] < @log.start)
+  // A client's first kept index is its number 1's, or else that of a forgotten entry.
+  claim every _, indexes in @indexes {
+    indexes.start < indexes.all.size
+      and (indexes.start == 0 or indexes.all[indexes.start] < @log.start)
   }
 
   claim every at in 1..@log.all.size {
     @log.all[at - 1].change.size_after == @log.all[at].change.size_before
   }
-  claim if @log.all.last() is some(latest) { latest.change.size_after == @length }
+  claim if @log.all.last() is some(latest) { latest.change.size_after == @sequence_size }
 
 type Landed<T: Copy + Owned, K: Key + Copy + Owned, V: Equal + Copy + Owned> {
   client: Text,
@@ -59,10 +58,10 @@ fn Ledger.add(edit self, client: Str, take change: Changeset<T, K, V>)
     fails LengthMismatch | TooLong {
   spec before = old self
 
-  claim (fails LengthMismatch) == (change.size_before != before.length)
+  claim (fails LengthMismatch) == (change.size_before != before.sequence_size)
   claim if fails { identical(self, before) }
   claim if succeeds {
-    @length == change.size_after
+    @sequence_size == change.size_after
       and @log.start == before.log.start
       and identical(
         @log.all,
@@ -70,36 +69,36 @@ fn Ledger.add(edit self, client: Str, take change: Changeset<T, K, V>)
       )
   }
 
-  change.check_fits(@length)
+  change.check_fits(@sequence_size)
   number = @next_number(client)
   at = @log.size()
   check_size(at + 1)  // A revision is a Size, and memory no longer keeps it in range.
-  @length = change.size_after
-  @places.get_or_insert(client, Tail {}).push(at)
+  @sequence_size = change.size_after
+  @indexes.get_or_insert(client, Tail {}).push(at)
   @log.push(Landed { client, number, change })
 }
 
 fn Ledger.forget_before(edit self, end: Size) {
   require end <= @log.size()
   claim identical(@log.all, old @log.all) and @log.start == max(old @log.start, end)
-  claim @length == old @length
+  claim @sequence_size == old @sequence_size
   claim if end <= old @log.start { identical(self, old self) }
 
   for at in @log.start..end {
     Landed { client, number, .. } = @log.item(at)
-    @places[client].forget_before(number - 1)
+    @indexes[client].forget_before(number - 1)
     @log.forget_before(at + 1)
   }
 }
 
 fn Ledger.next_number(self, client: Str) -> Int {
-  if @places.get(client) is some(places) { places.size() + 1 } else { 1 }
+  if @indexes.get(client) is some(indexes) { indexes.size() + 1 } else { 1 }
 }
 
 // Where this submission is in the log, or if it's forgotten, where its client's latest such was.
-fn Ledger.place_of(self, client: Str, number: Int) -> Size? {
+fn Ledger.index_of(self, client: Str, number: Int) -> Size? {
   require number >= 1
 
-  places = try @places.get(client)
-  if number <= places.size() { places.item(max(number - 1, places.start)) } else { none }
+  indexes = try @indexes.get(client)
+  if number <= indexes.size() { indexes.item(max(number - 1, indexes.start)) } else { none }
 }

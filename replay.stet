@@ -16,7 +16,7 @@ fn Ledger.replay(self, first: Sequence<T, K, V>) -> Sequence<T, K, V>
     fails LengthMismatch | TooLong {
   require @log.start == 0
   claim if succeeds {
-    result.size() == if @log.size() == 0 { first.size() } else { @length }
+    result.size() == if @log.size() == 0 { first.size() } else { @sequence_size }
   }
 
   var keys = Map<K, Int>()

@@ -6,11 +6,11 @@ pub type Server<T: Copy + Owned, K: Key + Copy + Owned, V: Equal + Copy + Owned>
   pub readonly sequence: Sequence<T, K, V>,
   ledger: Ledger<T, K, V>,
 }
-  claim @ledger.length == @sequence.size()
+  claim @ledger.sequence_size == @sequence.size()
 
 // A server at revision 0.
 pub fn Server.new(take sequence: Sequence<T, K, V>) -> Server<T, K, V> {
-  Server { ledger: Ledger { length: sequence.size() }, sequence }
+  Server { ledger: Ledger { sequence_size: sequence.size() }, sequence }
 }
 
 // A server that carries on where an earlier one stopped, given that one's first sequence and all
@@ -28,7 +28,7 @@ pub fn Server.rebuild(take first: Sequence<T, K, V>, entries: [Entry<T, K, V>]) 
   claim if succeeds { result.oldest_revision() == 0 }
   claim never panics
 
-  var ledger = Ledger<T, K, V> { length: first.size() }
+  var ledger = Ledger<T, K, V> { sequence_size: first.size() }
   for at, entry in entries {
     invariant ledger.log.all.size == at and every done in 0..at {
       entries[done].revision == done + 1
@@ -126,7 +126,7 @@ pub fn Server.submit(edit self, submission: Submission<T, K, V>) -> Entry<T, K, 
   if not 1 <= number <= next { fail BadNumber { number, next } }
 
   // A client that had seen this number's entry would have moved on to the next.
-  earlier = @ledger.place_of(client, number)
+  earlier = @ledger.index_of(client, number)
   if earlier is some(at) and at < revision { fail IdTaken { revision: at + 1 } }
 
   var change = Changeset<T, K, V>.of(steps)
