@@ -53,6 +53,28 @@ type Landed<T: Copy + Owned, K: Key + Copy + Owned, V: Equal + Copy + Owned> {
   change: Changeset<T, K, V>,
 }
 
+// A ledger of all these entries, which start from a sequence of this size.
+fn Ledger.of(first_size: Size, entries: [Entry<T, K, V>]) -> Ledger<T, K, V>
+    fails OutOfOrder | BadNumber | LengthMismatch | TooLong {
+  claim if succeeds { result.matches(entries) and result.log.start == 0 }
+
+  var ledger = Ledger<T, K, V> { sequence_size: first_size }
+  for at, entry in entries {
+    invariant ledger.matches(entries[..at])
+
+    Entry { revision, client, number, steps } = entry
+    if revision != at + 1 { fail OutOfOrder { revision, needed: at + 1 } }
+    next = ledger.next_number(client)
+    if number != next { fail BadNumber { number, next } }
+    ledger.add(client, Changeset.of(steps))
+  }
+
+  ledger
+}
+
+fn Ledger.revision(self) -> Size { @log.size() }
+fn Ledger.oldest_revision(self) -> Size { @log.start }
+
 // Records a client's next change.
 fn Ledger.add(edit self, client: Str, take change: Changeset<T, K, V>)
     fails LengthMismatch | TooLong {
@@ -101,4 +123,93 @@ fn Ledger.index_of(self, client: Str, number: Int) -> Size? {
 
   indexes = try @indexes.get(client)
   if number <= indexes.size() { indexes.item(max(number - 1, indexes.start)) } else { none }
+}
+
+fn Ledger.check_revision(self, revision: Int) fails UnknownRevision {
+  if not 0 <= revision <= @revision() { fail UnknownRevision { revision, latest: @revision() } }
+}
+
+fn Ledger.check_kept(self, revision: Int) fails Forgotten {
+  if revision < @log.start { fail Forgotten { revision, oldest: @log.start } }
+}
+
+// The size that the sequence had at this revision.
+fn Ledger.size_at(self, revision: Size) -> Size {
+  require revision >= @log.start
+
+  if revision < @revision() { @log.item(revision).change.size_before } else { @sequence_size }
+}
+
+// The entry at this index of the log.
+fn Ledger.entry_at(self, at: Size) -> Entry<T, K, V> {
+  require @log.start <= at < @revision()
+
+  Landed { client, number, change } = @log.item(at)
+  Entry { revision: at + 1, client, number, steps: change.steps }
+}
+
+// Transforms a change that was made at this revision past the later entries, which win ties.
+fn Ledger.rebase(self, take change: Changeset<T, K, V>, revision: Size) -> Changeset<T, K, V>
+    fails LengthMismatch | TooLong {
+  require @log.start <= revision <= @revision() and change.size_before == @size_at(revision)
+  claim if succeeds { result.size_before == @sequence_size } else { fails TooLong }
+
+  for at in revision..@revision() {
+    invariant change.size_before == @size_at(at)
+
+    change = change.transform(@log.item(at).change, :theirs).ours
+  }
+
+  change
+}
+
+spec fn Landed.is_for(self, client: Str, number: Int) -> Bool {
+  @client == client and @number == number
+}
+
+// Every entry that it has ever had, even those that are forgotten, and how many those are.
+spec fn Ledger.landed(self) -> [Landed<T, K, V>] { @log.all }
+spec fn Ledger.count(self) -> Int { @log.all.size }
+
+// Whether this submission's entry is among those up to `revision`.
+spec fn Ledger.has_landed(self, client: Str, number: Int, revision: Int) -> Bool {
+  any at in 0..min(revision, @count()) { @log.all[at].is_for(client, number) }
+}
+
+// Whether a submission has none of the faults that a server refuses.
+spec fn Ledger.may_accept(self, submission: Submission<T, K, V>) -> Bool {
+  Submission { client, number, revision, steps } = submission
+  0 <= revision <= @count()
+    and (number == 1 or (number > 1 and @has_landed(client, number - 1, @count())))
+    and not @has_landed(client, number, revision)
+    and if revision < @log.start {
+      // Only a repeat of an entry that's kept can do without the entries after its revision.
+      @has_landed(client, number, @count()) and not @has_landed(client, number, @log.start)
+    } else if revision < @count() {
+      consumed(steps) == @log.all[revision].change.size_before
+    } else {
+      consumed(steps) == @sequence_size
+    }
+}
+
+spec fn Ledger.has_entry(self, entry: Entry<T, K, V>) -> Bool {
+  1 <= entry.revision <= @count()
+    and @log.all[entry.revision - 1].is_for(entry.client, entry.number)
+    and identical(@log.all[entry.revision - 1].change.steps, entry.steps)
+}
+
+// Whether it has had just these entries, in order, though their steps needn't be in normal form.
+spec fn Ledger.matches(self, entries: [Entry<T, K, V>]) -> Bool {
+  @count() == entries.size and every at, entry in entries {
+    entry.revision == at + 1
+      and @log.all[at].is_for(entry.client, entry.number)
+      and same_sources(@log.all[at].change.steps, entry.steps)
+  }
+}
+
+// Whether this is `before` with one more entry, and no more forgotten.
+spec fn Ledger.is_one_entry_after(self, before: Ledger<T, K, V>) -> Bool {
+  @count() == before.count() + 1
+    and @log.start == before.log.start
+    and identical(@log.all[..before.count()], before.log.all[..])
 }
