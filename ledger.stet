@@ -56,11 +56,14 @@ type Landed<T: Copy + Owned, K: Key + Copy + Owned, V: Equal + Copy + Owned> {
 // A ledger of all these entries, which start from a sequence of this size.
 fn Ledger.of(first_size: Size, entries: [Entry<T, K, V>]) -> Ledger<T, K, V>
     fails OutOfOrder | BadNumber | LengthMismatch | TooLong {
-  claim if succeeds { result.matches(entries) and result.log.start == 0 }
+  claim if succeeds {
+    result.matches(entries) and result.log.start == 0 and result.size_at(0) == first_size
+  }
 
   var ledger = Ledger<T, K, V> { sequence_size: first_size }
   for at, entry in entries {
     invariant ledger.matches(entries[..at])
+    invariant ledger.log.start == 0 and ledger.size_at(0) == first_size
 
     Entry { revision, client, number, steps } = entry
     if revision != at + 1 { fail OutOfOrder { revision, needed: at + 1 } }

@@ -14,18 +14,14 @@ type Shared<K: Owned, V: Owned> = Frozen<(K, V)>
 // Returns the sequence that all the entries make of the first one.
 fn Ledger.replay(self, first: Sequence<T, K, V>) -> Sequence<T, K, V>
     fails LengthMismatch | TooLong {
-  require @log.start == 0
-  claim if succeeds {
-    result.size() == if @log.size() == 0 { first.size() } else { @sequence_size }
-  }
+  require @log.start == 0 and first.size() == @size_at(0)
+  claim if succeeds { result.size() == @sequence_size }
 
   var keys = Map<K, Int>()
   var sequence = Sequence<T, Int, Shared<K, V>>.new().apply(first.content.shared(edit keys))
   var waiting = Chain<T, Int, Shared<K, V>> {}, limit = sequence.weight()
   for at in 0..@log.size() {
-    invariant waiting.size_through(sequence.size())
-        == if at == 0 { first.size() } else { @log.all[at - 1].change.size_after }
-      or waiting.size_through(sequence.size()) == -1
+    invariant waiting.size_through(sequence.size()) == @size_at(at)
 
     change = @log.item(at).change.shared(edit keys)
     if not waiting.push_while(change, (earlier, later) => earlier.composes_within(later, limit)) {
@@ -38,10 +34,13 @@ fn Ledger.replay(self, first: Sequence<T, K, V>) -> Sequence<T, K, V>
 }
 
 fn Changeset.shared(self, edit keys: Map<K, Int>) -> Changeset<T, Int, Shared<K, V>> fails TooLong {
-  claim if succeeds { result.size_after == @size_after }
+  claim if succeeds {
+    result.size_before == @size_before and result.size_after == @size_after
+  }
 
   var change = Changeset<T, Int, Shared<K, V>>.new()
   for at, step in @steps {
+    invariant change.size_before == consumed(@steps[..at])
     invariant change.size_after == produced(@steps[..at])
 
     var patch = Patch<Int, Shared<K, V>>()
