@@ -32,21 +32,21 @@ fn Chain.push(edit self, take change: Changeset<T, K, V>) fails LengthMismatch {
     == ((old @links).last() is some(last) and last.change.size_after != (old change).size_before)
   claim if succeeds { @extends(old self, old change) }
 
-  _ = @push_while(change, (_, _) => true)
+  @push_composing_if(change, (_, _) => true)
 }
 
-// Adds a change, but stops composing and returns false at a pair that `may_compose` refuses.
-fn Chain.push_while(
+// Adds a change, and composes each pair of one rank that results, until `may_compose` refuses one.
+fn Chain.push_composing_if(
   edit self,
   take change: Changeset<T, K, V>,
   may_compose: fn(Changeset<T, K, V>, Changeset<T, K, V>) -> Bool,
-) -> Bool fails LengthMismatch {
+) fails LengthMismatch {
   claim fails
     == ((old @links).last() is some(last) and last.change.size_after != (old change).size_before)
   claim if succeeds { @extends(old self, old change) }
 
   if @links.last() is some(last) { change.check_fits(last.change.size_after) }
-  var rank = 0, is_allowed = true
+  var rank = 0
   while @links.last() is some(last) and last.rank == rank {
     invariant rank + @links.size == (old @links).size
     invariant identical(@links[..], (old @links)[..@links.size])
@@ -67,15 +67,18 @@ fn Chain.push_while(
       }
     }
 
-    is_allowed = may_compose(last.change.value, change)
-    if not is_allowed { break }
+    if not may_compose(last.change.value, change) { break }
     change = last.change.compose(change)
     _ = @links.pop()
     rank += 1
   }
 
   @links.push(Link { change: Frozen.of(change), rank })
-  is_allowed
+}
+
+// Whether its last two links have the same rank, as they do just after a pair was refused.
+fn Chain.ends_in_uncomposed_pair(self) -> Bool {
+  @links.size >= 2 and @links[@links.size - 2].rank == @links[@links.size - 1].rank
 }
 
 fn Chain.applied_to(self, take sequence: Sequence<T, K, V>) -> Sequence<T, K, V>

@@ -24,7 +24,10 @@ fn Ledger.replay(self, first: Sequence<T, K, V>) -> Sequence<T, K, V>
     invariant waiting.size_through(sequence.size()) == @size_at(at)
 
     change = @log.item(at).change.shared(edit keys)
-    if not waiting.push_while(change, (earlier, later) => earlier.composes_within(later, limit)) {
+    waiting.push_composing_if(change, (earlier, later) => earlier.composes_within(later, limit))
+
+    // Once composing would cost more than a copy of the sequence, apply what's waiting instead.
+    if waiting.ends_in_uncomposed_pair() {
       sequence = waiting.applied_to(sequence)
       (waiting, limit) = (Chain {}, sequence.weight())
     }
