@@ -1,11 +1,10 @@
 // Checks that joining, undoing and redoing do no more work for entries that arrived earlier.
 import changeset { Sequence }
-import error
 import exec
 import json
 import ./peers { Editor, confirm, hear }
 import ./shapes { Edit, numbers, setting }
-import ./work { Report }
+import ./work { Measurement, Report, check_growth }
 
 const sizes = [100, 800]
 const length = 1601
@@ -79,21 +78,13 @@ fn main() {
     perform(each(Job.all),each(Pause.all),each(sizes),each(false,true))
     """))
 
-  var slow = List<(Job, Pause)>()
+  var measurements = List<Measurement>()
   for job in Job.all {
     for pause in Pause.all {
-      units = sizes.map(size => {
-        choices: List<Text> = [job.name, pause.name, "{size}"]
-        report.work(choices + ["true"]) - report.work(choices + ["false"])
-      })
-
-      Console.print("{(job, pause)} takes {units} units of work")
-      if units[0] <= 0 { fail error.other("{(job, pause)} wasn't counted") }
-      if F64(units[1]) > max_growth * F64(units[0]) { slow.push((job, pause)) }
+      units = sizes.map(size => F64(report.job_work([job.name, pause.name, "{size}"])))
+      measurements.push(Measurement { name: "{(job, pause)}", units })
     }
   }
 
-  if not slow.is_empty() {
-    fail error.other("the work grows with the backlog for {slow}")
-  }
+  check_growth(measurements, max_growth)
 }

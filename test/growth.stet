@@ -1,9 +1,8 @@
 // Checks that composing and transforming changes of twice the size takes about twice the work.
-import error
 import exec
 import json
 import ./shapes { Shape }
-import ./work { Report }
+import ./work { Measurement, Report, check_growth }
 
 const sizes = [2048, 4096, 8192]
 const max_growth = 2.2
@@ -32,7 +31,7 @@ fn pairs_of(group: [Shape]) -> List<(Shape, Shape)> {
 
 pub type Operation = nothing | compose | transform
 
-pub fn perform(pair: Size, operation: Operation, size: Size) {
+pub fn perform(pair: Size, size: Size, operation: Operation) {
   first = pairs[pair].0.change(size)
   second = pairs[pair].1.change(size)
   match operation {
@@ -45,24 +44,16 @@ pub fn perform(pair: Size, operation: Operation, size: Size) {
 fn main() {
   report = json.decode<Report>(exec.output("""
     stet eval test/growth.stet --cost --json --for 5m
-    perform(each(0..pairs.size),each(Operation.all),each(sizes))
+    perform(each(0..pairs.size),each(sizes),each(Operation.all))
     """))
 
-  for pair in 0..pairs.size {
+  var measurements = List<Measurement>()
+  for at, pair in pairs {
     for operation in [Operation.compose, :transform] {
-      units = sizes.map(size => {
-        building = report.work(["{pair}", "nothing", "{size}"])
-        report.work(["{pair}", operation.name, "{size}"]) - building
-      })
-
-      summary = "{operation.name} of {pairs[pair]} takes {units} units of work"
-      Console.print(summary)
-      for at in 1..units.size {
-        if units[at - 1] <= 0 { fail error.other("{summary}, so it wasn't counted") }
-        if F64(units[at]) > max_growth * F64(units[at - 1]) {
-          fail error.other("{summary}, which isn't linear")
-        }
-      }
+      units = sizes.map(size => F64(report.job_work(["{at}", "{size}"], operation.name, "nothing")))
+      measurements.push(Measurement { name: "{operation.name} of {pair}", units })
     }
   }
+
+  check_growth(measurements, max_growth)
 }

@@ -1,11 +1,10 @@
 // Checks that, for every pair of shapes, the work of an operation is in proportion to what it's
 // given and what it returns. The sizes are small, since some results grow as their square.
 import changeset { Sequence }
-import error
 import exec
 import json
 import ./shapes { Edit, Shape, numbers }
-import ./work { Report }
+import ./work { Measurement, Report, check_growth }
 
 const sizes = [256, 1024]
 
@@ -24,8 +23,8 @@ pub fn perform(
   opening: Opening,
   one: Shape,
   other: Shape,
-  operation: Operation,
   size: Size,
+  operation: Operation,
 ) -> List<Edit> {
   var first = one.change(size), second = other.change(size)
   if opening == :deletion {
@@ -68,42 +67,32 @@ fn rate(
   opening: Opening,
   one: Shape,
   other: Shape,
-  operation: Operation,
   size: Size,
+  operation: Operation,
 ) -> F64 {
-  building = report.work([opening.name, one.name, other.name, "nothing", "{size}"])
-  units = report.work([opening.name, one.name, other.name, operation.name, "{size}"]) - building
-  if units <= 0 {
-    fail error.other("{operation.name} of {(one, other)} wasn't counted")
-  }
-
-  F64(units) / F64(perform(opening, one, other, operation, size).sum(weight))
+  choices: List<Text> = [opening.name, one.name, other.name, "{size}"]
+  units = report.job_work(choices, operation.name, "nothing")
+  F64(units) / F64(perform(opening, one, other, size, operation).sum(weight))
 }
 
 fn main() {
   report = json.decode<Report>(exec.output("""
     stet eval test/proportion.stet --cost --json --for 5m
-    _=perform(each(Opening.all),each(Shape.all),each(Shape.all),each(Operation.all),each(sizes))
+    _=perform(each(Opening.all),each(Shape.all),each(Shape.all),each(sizes),each(Operation.all))
     """))
 
-  var slow = 0
+  var measurements = List<Measurement>()
   for operation in [Operation.compose, :transform, :invert] {
     for opening in Opening.all {
       for one in Shape.all {
         for other in Shape.all {
-          small = rate(report, opening, one, other, operation, sizes[0])
-          large = rate(report, opening, one, other, operation, sizes[1])
-          if large > max_growth * small {
-            name = "{operation.name} of {(opening, one, other)}"
-            Console.print("{name}: {small.round()}, then {large.round()}")
-            slow += 1
-          }
+          name = "for each unit of weight, {operation.name} of {(opening, one, other)}"
+          units = sizes.map(size => rate(report, opening, one, other, size, operation))
+          measurements.push(Measurement { name, units })
         }
       }
     }
   }
 
-  if slow > 0 {
-    fail error.other("the work is out of proportion in {slow} cases")
-  }
+  check_growth(measurements, max_growth)
 }

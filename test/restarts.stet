@@ -1,11 +1,10 @@
 // Checks that the work of a restart follows its first sequence plus its entries, wherever they
 // edit.
 import changeset { Entry, Patch, Sequence, Server }
-import error
 import exec
 import json
 import ./shapes { Edit, Shape, numbers, setting }
-import ./work { Report }
+import ./work { Measurement, Report, check_growth }
 
 const sizes = [500, 4000]
 
@@ -72,19 +71,12 @@ fn main() {
     perform(each(0..sessions.size),each(sizes),each(false,true))
     """))
 
-  var slow = 0
+  var measurements = List<Measurement>()
   for at, session in sessions {
-    units = sizes.map(size => {
-      (report.work(["{at}", "{size}", "true"]) - report.work(["{at}", "{size}", "false"])) / size
-    })
-
-    name = "{(session.opening else session.start, session.habit)}"
-    Console.print("{name} takes {units} units of work for each entry")
-    if units[0] <= 0 { fail error.other("{name} wasn't counted") }
-    if F64(units[1]) > max_growth * F64(units[0]) { slow += 1 }
+    name = "each entry of {(session.opening else session.start, session.habit)}"
+    units = sizes.map(size => F64(report.job_work(["{at}", "{size}"]) / size))
+    measurements.push(Measurement { name, units })
   }
 
-  if slow > 0 {
-    fail error.other("a restart is out of proportion in {slow} cases")
-  }
+  check_growth(measurements, max_growth)
 }

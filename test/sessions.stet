@@ -1,11 +1,10 @@
 // Checks that the work of a server's and a client's calls doesn't grow with the session's length.
 import changeset { Sequence, Server, Submission }
-import error
 import exec
 import json
 import ./peers { Editor, hear }
 import ./shapes { Edit }
-import ./work { Report }
+import ./work { Measurement, Report, check_growth }
 
 type Numbers = Sequence<Int, Int, Text>
 type Host = Server<Int, Int, Text>
@@ -83,17 +82,17 @@ fn main() {
     perform(each(Job.all),each(sizes),each(false,true))
     """))
 
+  var measurements = List<Measurement>()
   for job in Job.all {
     units = sizes.map(size => {
-      work = report.work([job.name, "{size}", "true"]) - report.work([job.name, "{size}", "false"])
+      work = report.job_work([job.name, "{size}"])
 
       // These drop every entry or action, so their work is counted for each.
-      if job is :forgetting | :after_wiping | :after_erasing { work / size } else { work }
+      F64(if job is :forgetting | :after_wiping | :after_erasing { work / size } else { work })
     })
 
-    summary = "{job.name} takes {units} units of work"
-    Console.print(summary)
-    if units[0] <= 0 { fail error.other("{summary}, so it wasn't counted") }
-    if F64(units[1]) > max_growth * F64(units[0]) { fail error.other("{summary}, which grows") }
+    measurements.push(Measurement { name: job.name, units })
   }
+
+  check_growth(measurements, max_growth)
 }
