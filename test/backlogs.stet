@@ -1,9 +1,9 @@
 // Checks that joining, undoing and redoing do no more work for entries that arrived earlier.
-import changeset { Sequence }
 import exec
 import json
-import ./peers { Editor, confirm, hear }
-import ./shapes { Edit, numbers, setting }
+import ./peers { confirm, hear }
+import ./shapes { numbers, setting }
+import ./types { Edit, Editor, Numbers }
 import ./work { Measurement, Report, check_growth }
 
 const sizes = [100, 800]
@@ -25,46 +25,74 @@ pub type Pause = nothing | never_sent | confirmation | entry
 
 // Sets up a backlog of this size, and then does the job or leaves it out.
 pub fn perform(job: Job, pause: Pause, size: Size, does_job: Bool) {
-  var ann = Editor("ann", Sequence.of(numbers(length)), 0)
+  var ann = Editor("ann", Numbers.of(numbers(length)), 0)
   for at in 0..calls { ann.apply(marking(0, 1, at)) }
   ann.apply(Edit().retain(length, setting(0, 0)))
   if pause != :never_sent { confirm(edit ann) }
-  if job == :redoing {
-    _ = ann.undo()
-    if pause != :never_sent { confirm(edit ann) }
-  }
-
-  // Each entry takes one element's setting out of her latest action, which cuts it in pieces, and
-  // leaves the sequence as it was. But a new entry has to pass each piece of an action that's
-  // joined.
-  cuts = job != :redoing and not (job == :joining_on and pause == :entry)
-  for at in 0..size {
-    hear(edit ann, marking(if cuts { 2 * at + 1 } else { 1 }, 0, 0))
-  }
-
-  for at in 0..calls {
-    match job {
-      :joining => ann.apply(marking(0, 2, at), join: at > 0)
-      :joining_on => ann.apply(marking(0, 2, at), join: true)
-      :undoing => ann.apply(marking(0, 2, at))
-      :redoing => _ = ann.undo()
-    }
-  }
+  job.set_up(edit ann, pause, size)
 
   if not does_job { return }
   for at in 0..calls {
-    match pause {
-      :nothing | :never_sent => {}
-      :confirmation => confirm(edit ann)
-      :entry => hear(edit ann, marking(0, 3, at))
-    }
+    pause.happen(edit ann, at)
+    job.call(edit ann, at)
+  }
+}
 
-    match job {
-      :joining | :joining_on => ann.apply(marking(0, 2, at), join: true)
-      :undoing => _ = ann.undo() else panic("she has made as many actions")
-      :redoing => _ = ann.redo() else panic("she has made as many undos")
+// Brings Ann the backlog, and then gives her something to join, undo or redo.
+fn Job.set_up(self, edit ann: Editor, pause: Pause, size: Size) {
+  match self {
+    :joining => {
+      hear_scattered(edit ann, size)
+      for at in 0..calls { ann.apply(marking(0, 2, at), join: at > 0) }
+    }
+    :joining_on => {
+      // A new entry has to pass each piece of the action that's joined, as README.md's limits say.
+      if pause == :entry {
+        hear_at_one_place(edit ann, size)
+      } else {
+        hear_scattered(edit ann, size)
+      }
+
+      for at in 0..calls { ann.apply(marking(0, 2, at), join: true) }
+    }
+    :undoing => {
+      hear_scattered(edit ann, size)
+      for at in 0..calls { ann.apply(marking(0, 2, at)) }
+    }
+    :redoing => {
+      _ = ann.undo()
+      if pause != :never_sent { confirm(edit ann) }
+      hear_at_one_place(edit ann, size)
+      for _ in 0..calls { _ = ann.undo() }
     }
   }
+}
+
+fn Job.call(self, edit ann: Editor, at: Int) {
+  match self {
+    :joining | :joining_on => ann.apply(marking(0, 2, at), join: true)
+    :undoing => _ = ann.undo() else panic("she has made as many actions")
+    :redoing => _ = ann.redo() else panic("she has made as many undos")
+  }
+}
+
+fn Pause.happen(self, edit ann: Editor, at: Int) {
+  match self {
+    :nothing | :never_sent => {}
+    :confirmation => confirm(edit ann)
+    :entry => hear(edit ann, marking(0, 3, at))
+  }
+}
+
+// Each entry takes one element's setting out of her latest action, which cuts it in pieces, and
+// leaves the sequence as it was.
+fn hear_scattered(edit ann: Editor, count: Size) {
+  for at in 0..count { hear(edit ann, marking(2 * at + 1, 0, 0)) }
+}
+
+// These are all for the same element, so they cut it only once.
+fn hear_at_one_place(edit ann: Editor, count: Size) {
+  for _ in 0..count { hear(edit ann, marking(1, 0, 0)) }
 }
 
 // Sets one attribute of one element.

@@ -1,15 +1,14 @@
 // Runs each operation on changes of a million steps. Linear time is well under a second for each,
 // and quadratic time would be many minutes, so the limit leaves room for a slow machine.
 // growth.stet has the closer check, which doesn't depend on a clock.
-import changeset { Client, Sequence, Server }
+import changeset { Client, Server }
 import error
-import ./shapes { Edit, Shape, numbers }
+import ./shapes { Shape, numbers }
+import ./types { Edit, Numbers }
 import ./work
 
 const size = 1_000_000
 const time_limit = 20s
-
-type Numbers = Sequence<Int, Int, Text>
 
 fn timed<R, E>(name: Str, job: fn() -> R fails E) -> R { work.timed(name, time_limit, job) }
 

@@ -1,12 +1,11 @@
 // Checks that a server's memory follows the entries that it keeps, and not those that it has had.
-import changeset { Sequence, Server, Submission }
+import changeset { Submission }
 import error
 import exec
 import json
-import ./shapes { Edit, numbers }
+import ./shapes { numbers }
+import ./types { Edit, Host, Numbers }
 import ./work { Report }
-
-type Host = Server<Int, Int, Text>
 
 const clients = ["ann", "bob", "cyd", "dee", "eve"]
 const length = 1000
@@ -25,7 +24,7 @@ fn add_entry(edit server: Host) {
 }
 
 pub fn forget_as_it_goes(entries: Size) {
-  var server = Host(Sequence.of(numbers(length)))
+  var server = Host(Numbers.of(numbers(length)))
   for _ in 0..entries {
     add_entry(edit server)
     server.forget_up_to(max(server.revision() - 10, 0))
@@ -35,7 +34,7 @@ pub fn forget_as_it_goes(entries: Size) {
 // Each server in turn builds up a backlog, and then forgets most of it, `stride` entries at a time.
 // If they kept the room that it took, the peak would grow with their number.
 pub fn forget_backlogs(count: Size, stride: Size) {
-  var servers = List.filled(count, Host(Sequence.of(numbers(length))))
+  var servers = List.filled(count, Host(Numbers.of(numbers(length))))
   for edit server in servers {
     for _ in 0..10_010 { add_entry(edit server) }
     for done in 1..=10_000 / stride { server.forget_up_to(done * stride) }

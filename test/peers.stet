@@ -1,8 +1,6 @@
 // Stands in for the server and for other people, in scripts that measure one client.
-import changeset { Client, Entry }
-import ./shapes { Edit }
-
-pub type Editor = Client<Int, Int, Text>
+import changeset { Entry }
+import ./types { Edit, Editor }
 
 // Brings the client an entry from someone else.
 pub fn hear(edit client: Editor, change: Edit) {

@@ -1,9 +1,9 @@
 // Checks that, for every pair of shapes, the work of an operation is in proportion to what it's
 // given and what it returns. The sizes are small, since some results grow as their square.
-import changeset { Sequence }
 import exec
 import json
-import ./shapes { Edit, Shape, numbers }
+import ./shapes { Shape, numbers }
+import ./types { Edit, Numbers }
 import ./work { Measurement, Report, check_growth }
 
 const sizes = [256, 1024]
@@ -32,7 +32,7 @@ pub fn perform(
     second = Edit.of(Edit().delete(1).steps + second.steps).insert([0])
   }
 
-  original = Sequence<Int, Int, Text>.of(numbers(first.size_before)).apply(first)
+  original = Numbers.of(numbers(first.size_before)).apply(first)
   match operation {
     :nothing => []
     :compose => {

@@ -1,9 +1,10 @@
 // Checks that the work of a restart follows its first sequence plus its entries, wherever they
 // edit.
-import changeset { Entry, Patch, Sequence, Server }
+import changeset { Entry }
 import exec
 import json
-import ./shapes { Edit, Shape, numbers, setting }
+import ./shapes { Shape, numbers, setting }
+import ./types { Edit, Host, Numbers }
 import ./work { Measurement, Report, check_growth }
 
 const sizes = [500, 4000]
@@ -33,23 +34,26 @@ type Habit =
   | reformatting  // Settings for all the elements.
   | mixing        // All of those in turn.
 
+const single_habits = Habit.all.filter(habit => habit != :mixing)
+
 fn Habit.change(self, at: Size, length: Size) -> Edit {
   place = at * 7919 % length
   attributes: Map<Int, Text> = Map.of_pairs([(0, "{at / 5 % 2}")])
-  match if self == :mixing { Habit.all[at % Int(self)] } else { self } {
+  match self {
     :appending => Edit().retain(length).insert([at], attributes)
     :prepending => Edit().insert([at], attributes).retain(length)
     :inserting => Edit().retain(place).insert([at], attributes).retain(length - place)
     :deleting => Edit().retain(place).delete(1).retain(length - place - 1)
     :marking => Edit().retain(place).retain(1, setting(at, 1)).retain(length - place - 1)
-    else => Edit().retain(length, setting(-1, at))
+    :reformatting => Edit().retain(length, setting(-1, at))
+    :mixing => single_habits[at % single_habits.size].change(at, length)
   }
 }
 
 // Builds this many entries, for a sequence of twice as many elements, and restarts or doesn't.
 pub fn perform(session: Size, size: Size, restarts: Bool) {
   Session { start, opening, habit } = sessions[session]
-  first = Sequence<Int, Int, Text>.of(numbers(2 * size)).apply(start.change(2 * size))
+  first = Numbers.of(numbers(2 * size)).apply(start.change(2 * size))
   var entries = List<Entry<Int, Int, Text>>(), length = first.size()
   for at in 0..size {
     change = if at == 0 and opening is some(shape) {
@@ -62,7 +66,7 @@ pub fn perform(session: Size, size: Size, restarts: Bool) {
     entries.push(Entry { revision: at + 1, client: "ann", number: at + 1, steps: change.steps })
   }
 
-  if restarts { _ = Server.rebuild(first, entries) }
+  if restarts { _ = Host.rebuild(first, entries) }
 }
 
 fn main() {

@@ -1,13 +1,10 @@
 // Checks that the work of a server's and a client's calls doesn't grow with the session's length.
-import changeset { Sequence, Server, Submission }
+import changeset { Submission }
 import exec
 import json
-import ./peers { Editor, hear }
-import ./shapes { Edit }
+import ./peers { hear }
+import ./types { Edit, Editor, Host, Numbers }
 import ./work { Measurement, Report, check_growth }
-
-type Numbers = Sequence<Int, Int, Text>
-type Host = Server<Int, Int, Text>
 
 const sizes = [300, 2400]
 const calls = 50

@@ -1,9 +1,8 @@
 // Large changes for the scripts beside this file, in the shapes that would be slow if a step were
 // copied whenever it's split or joined. Each leaves a sequence's size as it was, so any two of one
 // size can be both composed and transformed.
-import changeset { Changeset, Patch }
-
-pub type Edit = Changeset<Int, Int, Text>
+import changeset { Patch }
+import ./types { Edit }
 
 pub type Shape =
   | uniform            // One setting for all the elements.

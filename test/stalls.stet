@@ -1,12 +1,11 @@
 // Times calls at sizes where quadratic time would stall them. Each limit is many times what its
 // call takes. The scripts that count work have the closer checks.
-import changeset { Entry, Sequence, Server }
+import changeset { Entry, Server }
 import error
-import ./peers { Editor, confirm, hear }
-import ./shapes { Edit, numbers, setting }
+import ./peers { confirm, hear }
+import ./shapes { numbers, setting }
+import ./types { Edit, Editor, Numbers }
 import ./work { timed }
-
-type Numbers = Sequence<Int, Int, Text>
 
 fn recoloring(value: Int) -> Edit { Edit().retain(1, setting(0, value)).retain(999) }
 
