@@ -226,9 +226,9 @@ The claims are on the functions, the laws that take several calls are in proved.
 ## What's only tested
 - **Values with their own `==`.** Merging, composing and undoing are compared with a plain model, for names that ignore case and for floats with NaNs and both zeros (tests/comparisons.tests).
 - **Time.** For every pair of 16 shapes of change, with and without a deletion before them, the counted work of `compose`, `transform` and `invert` stays in proportion to their inputs and results (test/proportion.stet). For pairs with few attributes or few steps, doubling the changes multiplies the work of the first two by at most 2.2 (test/growth.stet). test/large.stet runs changes of a million steps under a loose time limit, and test/stalls.stet does the same for long sessions, a restart and large attributes.
-- **A whole group.** Three clients edit, join, undo and redo while messages are lost, repeated and reordered, and the server forgets and is rebuilt. All end with the server's sequence, and each edit lands exactly once, with the entry that its first submission gets from a server that never forgets (tests/server.tests).
+- **A whole group.** Three clients edit, join, undo and redo while messages are lost, repeated and reordered, and the server forgets and is rebuilt. All end with the server's sequence, and each edit lands exactly once, with the entry that its first submission gets from a server that never forgets (tests/group.tests).
 - **Undo and redo.** In those sessions each one agrees with a plain model, no undo removes what someone else inserted, and neither overrides a setting of theirs (tests/undo_model.tests). That a client's `apply`, `to_send`, `undo` and `redo` never panic is only tested too.
-- **What's sent.** In those sessions each submission agrees with a plain model (tests/outbox_model.tests). Steps that are undone in time, and undos that are redone in time, leave every entry as an empty edit would (tests/server.tests).
+- **What's sent.** In those sessions each submission agrees with a plain model (tests/outbox_model.tests). Steps that are undone in time, and undos that are redone in time, leave every entry as an empty edit would (tests/group.tests).
 - **A restart.** The rebuilt sequence agrees with a plain model, and the first bad entry is the one that's refused (tests/rebuilding.tests). For 17 kinds of session, eight times the sequence and the entries at most doubles the counted work for each entry (test/restarts.stet).
 - **A session's length.** The counted work of a submission or an entry doesn't grow with what came before, and nor does that of forgetting an entry, on average (test/sessions.stet). That of joining, undoing and redoing doesn't grow with the entries from before the step (test/backlogs.stet).
 - **Memory.** With five clients and 1,000 elements, a server that keeps its last ten entries peaks at the same 38 KB of heap over a million entries as over a thousand. One that forgets a backlog gives back its room (test/memory.stet).

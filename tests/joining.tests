@@ -4,7 +4,7 @@ fn append(edit client: Editor, letter: Char, join: Bool = false) {
   client.apply(Edit().retain(client.sequence.size()).insert([letter]), join)
 }
 
-test "case 5: joined edits go at once, around what someone else put between them" {
+test "joined edits go at once, around what someone else put between them" {
   var (server, ann, bob) = session("ab")
   ann.apply(Edit().retain(1).insert(['x']).retain(1))
   ann.apply(Edit().retain(2).insert(['y']).retain(1), join: true)

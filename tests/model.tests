@@ -8,6 +8,7 @@ pub type Labels = Map<Label, Bool>
 
 // Each element is a number that's inserted only once, so a test can tell where it came from.
 pub data Cell { id: Int, labels: Labels }
+pub type Labeled = Sequence<Int, Label, Bool>
 pub type Change = Changeset<Int, Label, Bool>
 
 pub fn apply(steps: [Step<Int, Label, Bool>], cells: [Cell]) -> List<Cell> {
@@ -120,10 +121,10 @@ pub fn change_for(size: Size, moves: [Move], author: Int) -> Change {
   Change.of(steps_for(size, moves, author))
 }
 
-pub fn sequence_of(cells: [Cell]) -> Sequence<Int, Label, Bool> {
-  Sequence<Int, Label, Bool>().apply(Change.of(cells.map(cell => :insert([cell.id], cell.labels))))
+pub fn sequence_of(cells: [Cell]) -> Labeled {
+  Labeled().apply(Change.of(cells.map(cell => :insert([cell.id], cell.labels))))
 }
 
-pub fn cells_of(sequence: Sequence<Int, Label, Bool>) -> List<Cell> {
+pub fn cells_of(sequence: Labeled) -> List<Cell> {
   sequence.runs().flat_map(run => run.elements.map(id => Cell { id, labels: run.attributes }))
 }

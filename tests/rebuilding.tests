@@ -2,7 +2,7 @@ import changeset { BadNumber, Entry, LengthMismatch, Server }
 import ./model { Label, Labels, Move, cells_with, sequence_of, steps_for }
 import ./text { Edit, Host, Page }
 
-test "case 7: the first bad entry is the one that's refused" {
+test "the first bad entry is the one that's refused" {
   var entries = List.filled_by(3000, at => Entry {
     revision: at + 1,
     client: "ann",

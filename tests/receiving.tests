@@ -3,7 +3,7 @@ import ./text { Edit, Editor, catch_up, chars, page, send, session, settle, sett
 
 fn between(letter: Char) -> Edit { Edit().retain(1).insert([letter]).retain(1) }
 
-test "case 1: three insertions at one place come in the server's order" {
+test "three insertions at one place come in the server's order" {
   var (server, ann, bob) = session("ab")
   var cyd = Editor("cyd", page("ab"), 0)
   expect ann.is_confirmed() and ann.to_send() is none
@@ -24,7 +24,7 @@ test "case 1: three insertions at one place come in the server's order" {
   settles_on(page("aYZXb"), edit server, edit bob, edit cyd)
 }
 
-test "cases 2 and 3: a lost entry is made up for, and a newcomer catches up" {
+test "a lost entry is made up for, and a newcomer catches up" {
   var (server, ann, bob) = session("ab")
   ann.apply(Edit().retain(2).insert(['c']))
   submission = ann.to_send()

@@ -1,18 +1,10 @@
-import changeset {
-  BadNumber, Entry, IdTaken, LengthMismatch, OutOfOrder, Submission, TooLong, UnknownRevision,
-}
+import changeset { BadNumber, Entry, IdTaken, LengthMismatch, OutOfOrder, TooLong, UnknownRevision }
 import json { Json }
-import ./text { Edit, Host, Style, chars, page, set, styled }
-
-type Request = Submission<Char, Style, Text>
-
-fn request(client: Str, number: Int, revision: Int, change: Edit) -> Request {
-  Submission { client, number, revision, steps: change.steps }
-}
+import ./text { Edit, Host, Request, Style, chars, page, request, set, styled }
 
 fn ann_appends() -> Request { request("ann", 1, 0, Edit().retain(2).insert(['c'])) }
 
-// The server of the ticket's case 2, which has "bcde" at revision 3.
+// A server that has taken two edits from Ann and one from Bob, and has "bcde" at revision 3.
 fn busy_server() -> Host {
   var server = Host(page("ab"))
   _ = server.submit(ann_appends())
@@ -49,7 +41,6 @@ test "a repeat gets the same entry, even after its client's next submission" {
   expect server.sequence == page("bcde") and server.revision() == 3
 }
 
-// This has the ticket's case 4.
 test "a refusal says why, and changes nothing" {
   var server = original_or_rebuilt()
   change = Edit().delete(1).retain(3)

@@ -1,5 +1,5 @@
 // The types and shorthands of a small text editor, for tests that spell out their examples.
-import changeset { Attributes, Changeset, Client, Entry, Patch, Sequence, Server }
+import changeset { Attributes, Changeset, Client, Entry, Patch, Sequence, Server, Submission }
 
 pub type Style = bold | color
 pub type Page = Sequence<Char, Style, Text>
@@ -17,6 +17,11 @@ pub fn clear(style: Style) -> Patch<Style, Text> { Map.of_pairs([(style, :clear)
 
 pub type Host = Server<Char, Style, Text>
 pub type Editor = Client<Char, Style, Text>
+pub type Request = Submission<Char, Style, Text>
+
+pub fn request(client: Str, number: Int, revision: Int, change: Edit) -> Request {
+  Submission { client, number, revision, steps: change.steps }
+}
 
 // Has the server take a client's submission. The entry isn't delivered.
 pub fn send(edit client: Editor, edit server: Host) -> Entry<Char, Style, Text> {

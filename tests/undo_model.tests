@@ -1,14 +1,12 @@
 // Two ways to judge one client's undo and redo, from just the changes that it's given and returns.
-import changeset { Sequence }
-import ./model { Cell, Change, Label, cells_of }
+import ./model { Cell, Change, Label, Labeled, cells_of }
 
-type Shared = Sequence<Int, Label, Bool>
 pub type Direction = undo | redo
 
 // The rules, done plainly: every action is transformed as each change arrives.
 pub data Stacks { undos: List<Change> = [], redos: List<Change> = [], may_join: Bool = false }
 
-pub fn Stacks.edits(edit self, before: Shared, change: Change, join: Bool) {
+pub fn Stacks.edits(edit self, before: Labeled, change: Change, join: Bool) {
   var inverse = change.invert(before)
   if join and @may_join and @undos.pop() is some(earlier) { inverse = inverse.compose(earlier) }
   self = Stacks { undos: @undos + [inverse], may_join: true }
@@ -27,7 +25,7 @@ fn pass_through(edit stack: List<Change>, take change: Change) {
 }
 
 // Returns the sequence that an undo or a redo should leave, or none if it should find nothing.
-pub fn Stacks.reverses(edit self, before: Shared, direction: Direction) -> Shared? {
+pub fn Stacks.reverses(edit self, before: Labeled, direction: Direction) -> Labeled? {
   loop {
     reversal = try if direction == :undo { @undos.pop() } else { @redos.pop() }
     after = before.apply(reversal)
@@ -53,7 +51,7 @@ pub fn Marks.new(size: Size) -> Marks {
 }
 
 // Follows a change, given the sequence that it led to.
-pub fn Marks.follow(edit self, change: Change, after: Shared, cause: Cause) {
+pub fn Marks.follow(edit self, change: Change, after: Labeled, cause: Cause) {
   cells = cells_of(after)
   var made = List<Mark>(), at = 0
   for step in change.steps {

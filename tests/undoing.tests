@@ -10,7 +10,7 @@ fn colored(letters: [(Char, Str)]) -> Page {
   })))
 }
 
-test "case 6: undo and redo leave someone else's later setting alone" {
+test "undo and redo leave someone else's later setting alone" {
   var (server, ann, bob) = session("ab")
   ann.apply(Edit().retain(2, set(:color, "red")))
   settle(edit server, edit ann, edit bob)
@@ -23,7 +23,7 @@ test "case 6: undo and redo leave someone else's later setting alone" {
   expect ann.sequence == colored([('a', "red"), ('b', "blue")])
 }
 
-test "case 7: an action that others have wiped out is dropped" {
+test "an action that others have wiped out is dropped" {
   var (server, ann, bob) = session("ab")
   ann.apply(Edit().insert(['x']).retain(2))
   ann.apply(Edit().retain(3).insert(['y']))
@@ -39,7 +39,7 @@ test "case 7: an action that others have wiped out is dropped" {
   expect ann.sequence == page("abz")
 }
 
-test "case 8: an undo loses ties, whether or not its action is confirmed" {
+test "an undo loses ties, whether or not its action is confirmed" {
   var (server, ann, bob) = session("abc")
   ann.apply(Edit().retain(1).delete(1).retain(1))
   _ = bob.receive(send(edit ann, edit server))

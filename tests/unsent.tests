@@ -4,7 +4,7 @@ import ./text {
   Edit, Editor, Host, Page, chars, clear, page, send, session, set, settle, settles_on, styled,
 }
 
-test "case 1: a slip that's undone before it's sent spares someone else's work" {
+test "a slip that's undone before it's sent spares someone else's work" {
   var (server, ann, bob) = session("pay 10 now")
   ann.apply(Edit().delete(10))
   expect ann.undo() == Edit().insert(chars("pay 10 now"))
@@ -20,7 +20,7 @@ test "case 1: a slip that's undone before it's sent spares someone else's work" 
   settles_on(page("25"), edit server, edit ann, edit bob)
 }
 
-test "case 2: a setting that was taken back doesn't beat someone else's" {
+test "a setting that was taken back doesn't beat someone else's" {
   var (server, ann, bob) = session("a")
   ann.apply(Edit().retain(1, set(:color, "red")))
   expect ann.undo() == Edit().retain(1, clear(:color))
@@ -28,7 +28,7 @@ test "case 2: a setting that was taken back doesn't beat someone else's" {
   settles_on(Page.of(['a'], styled(:color, "blue")), edit server, edit ann, edit bob)
 }
 
-test "case 2: a deletion that was taken back leaves someone else's undo" {
+test "a deletion that was taken back leaves someone else's undo" {
   var (server, ann, bob) = session("")
   bob.apply(Edit().insert(chars("secret")))
   settle(edit server, edit ann, edit bob)
@@ -39,7 +39,7 @@ test "case 2: a deletion that was taken back leaves someone else's undo" {
   settles_on(page(""), edit server, edit ann, edit bob)
 }
 
-test "case 3: other unsent edits are kept, and resending or being confirmed makes no difference" {
+test "other unsent edits are kept, and resending or being confirmed makes no difference" {
   var (server, ann, bob) = session("abc")
   ann.apply(Edit().retain(3).insert(['d']))
   _ = ann.to_send()
@@ -56,7 +56,7 @@ test "case 3: other unsent edits are kept, and resending or being confirmed make
   settles_on(page("acde"), edit server, edit ann, edit bob)
 }
 
-test "case 4: an undo that's redone before it's sent brings nothing back" {
+test "an undo that's redone before it's sent brings nothing back" {
   var (server, ann, bob) = session("ab")
   ann.apply(Edit().retain(1).insert(['x']).retain(1))
   settle(edit server, edit ann, edit bob)
@@ -66,7 +66,7 @@ test "case 4: an undo that's redone before it's sent brings nothing back" {
   settles_on(page("ab"), edit server, edit ann, edit bob)
 }
 
-test "case 5: after someone else's entry, or once it's given out, an undo is a new edit" {
+test "after someone else's entry, or once it's given out, an undo is a new edit" {
   var (server, ann, bob) = session("abc")
   ann.apply(Edit().retain(1).delete(1).retain(1))
   bob.apply(Edit().retain(1).delete(1).retain(1))

@@ -1,13 +1,12 @@
 // Three people edit at once, over a network that loses, repeats, delays and reorders messages.
 // The server forgets entries that they've all had. Each undo, redo and submission is judged as
 // it's made.
-import changeset { Client, Entry, Forgotten, OutOfOrder, Sequence, Server, Submission }
+import changeset { Client, Entry, Forgotten, OutOfOrder, Server, Submission }
 import random
-import ./model { Change, Label, Move, cells_of, cells_with, change_for, sequence_of }
+import ./model { Change, Label, Labeled, Move, cells_of, cells_with, change_for, sequence_of }
 import ./outbox_model { Outbox }
 import ./undo_model { Cause, Direction, Marks, Stacks }
 
-type Shared = Sequence<Int, Label, Bool>
 type Person = ann | bob | cyd
 
 // A number picks one of all the messages that were ever sent, counting back from the latest. So a
@@ -43,7 +42,7 @@ type Group {
   edit_count: Int = 0,
 }
 
-fn start() -> Shared { sequence_of(cells_with([Map(), Map(), Map()])) }
+fn start() -> Labeled { sequence_of(cells_with([Map(), Map(), Map()])) }
 
 fn Group.new() -> Group {
   clients = Person.all.map(who => Client(who.name, start(), 0))
@@ -136,7 +135,7 @@ fn Group.take_back(edit self, person: Person, direction: Direction) {
   @deleted.add_all(only_in(before, client.sequence))
 }
 
-fn only_in(one: Shared, other: Shared) -> Set<Int> {
+fn only_in(one: Labeled, other: Labeled) -> Set<Int> {
   Set.of(one.elements()).difference(Set.of(other.elements()))
 }
 
