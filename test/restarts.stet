@@ -39,14 +39,15 @@ const single_habits = Habit.all.filter(habit => habit != :mixing)
 fn Habit.change(self, at: Size, length: Size) -> Edit {
   place = at * 7919 % length
   attributes: Map<Int, Text> = Map.of_pairs([(0, "{at / 5 % 2}")])
-  match self {
+  habit = if self == :mixing { single_habits[at % single_habits.size] } else { self }
+  match habit {
     :appending => Edit().retain(length).insert([at], attributes)
     :prepending => Edit().insert([at], attributes).retain(length)
     :inserting => Edit().retain(place).insert([at], attributes).retain(length - place)
     :deleting => Edit().retain(place).delete(1).retain(length - place - 1)
     :marking => Edit().retain(place).retain(1, setting(at, 1)).retain(length - place - 1)
     :reformatting => Edit().retain(length, setting(-1, at))
-    :mixing => single_habits[at % single_habits.size].change(at, length)
+    :mixing => panic("it isn't a single habit")
   }
 }
 
