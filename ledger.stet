@@ -62,6 +62,7 @@ fn Ledger.of(first_size: Size, entries: [Entry<T, K, V>]) -> Ledger<T, K, V>
 
   var ledger = Ledger<T, K, V> { sequence_size: first_size }
   for at, entry in entries {
+    // So far it has just the entries that have been read.
     invariant ledger.matches(entries[..at])
     invariant ledger.log.start == 0 and ledger.size_at(0) == first_size
 
