@@ -113,7 +113,7 @@ fn History.pop_live(edit self, sequence: Sequence<T, K, V>) -> Reversal<T, K, V>
     @leads_back(sequence)
   }
 
-  loop {
+  for _ in 0..@actions.size {
     invariant @checkpoints.size <= (old @checkpoints).size
       and identical(@checkpoints[..], (old @checkpoints)[..@checkpoints.size])
     invariant if (old self).leads_back(sequence) { @leads_back(sequence) }
@@ -126,6 +126,8 @@ fn History.pop_live(edit self, sequence: Sequence<T, K, V>) -> Reversal<T, K, V>
 
     if not change.only_retains() { return Reversal { change, inverse, checkpoint } }
   }
+
+  none
 }
 
 // Removes the latest action, along with its checkpoint if it has one.
